@@ -1,0 +1,29 @@
+fn drawn(text: Str) -> Text { picture(Pattern.parse(text).days) }
+
+test "runs and pictures are read" {
+  expect drawn(each("5on2off", " 5 ON 2 Off ", "XXXXX..", "xxxxx ..")) == "XXXXX.."
+  expect drawn("2 on 2 off, 3 on 2 off, 2 on 3 off") == "XX..XXX..XX..."
+  expect drawn("0on5off2on0off") == ".....XX"
+}
+
+test "a pattern that's unclear is refused" {
+  expect drawn(
+    each("5on", "5on2", "on2off", "-5on2off", "5/2", "1111100", "2off5on", "X.é")
+  ) fails :unreadable
+}
+
+test "a pattern has to have a day on duty" {
+  expect drawn(each("", "...", "0on7off", "0on0off")) fails :never_on_duty
+}
+
+test "a pattern's length is checked before it's laid out" {
+  expect drawn("99999on1off").size == 100_000
+  expect drawn(
+    each("99999on2off", "5000000000on2off", "1on99999999999999999999off")
+  ) fails :too_long
+  expect drawn("X".repeat(100_001)) fails :too_long
+}
+
+test "a pattern's picture reads back as that pattern" (pattern: Pattern) {
+  expect Pattern.parse(picture(pattern.days)) == pattern
+}
