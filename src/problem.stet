@@ -37,33 +37,122 @@ pub table TooLarge | message: Str {
 pub fn Problem.new(needs: [Need], patterns: [Pattern]) -> Problem {
   require needs.size > 0
 
+  // Covering the cycle covers every day for ever, so nothing falls through where it wraps around.
+  claim if succeeds {
+    every roster: List<Int> {
+      if result.is_covered_by(roster) {
+        every day: Size { result.cover(roster, day) >= needs[day % needs.size] }
+      }
+    }
+  }
+
+  // Only the permitted patterns are used, and each of them can be started on any day.
+  claim if succeeds { lists_starts_of(result.starts, patterns, result.needs.size) }
+
   length = cycle_length(needs.size, patterns)
   if patterns.sum(pattern => pattern.days.size) > max_table_size / length { fail TooLarge.table }
-  Problem {
+  problem = Problem {
     needs: List.filled_by(length, day => needs[day % needs.size]),
     starts: distinct_starts(patterns, length),
   }
+
+  prove every roster: List<Int> {
+    if problem.is_covered_by(roster) {
+      every day: Size { problem.cover(roster, day) >= needs[day % needs.size] }
+    }
+  } by {
+    cover_repeats(problem, needs, roster)
+  }
+
+  problem
+}
+
+pub spec fn lists_starts_of(starts: [Start], patterns: [Pattern], length: Int) -> Bool {
+  (every start in starts { patterns.has(start.pattern) }) and every pattern in patterns {
+    every day in 0..pattern.days.size { has_equivalent(starts, Start { pattern, day }, length) }
+  }
+}
+
+spec fn has_equivalent(starts: [Start], wanted: Start, length: Int) -> Bool {
+  any start in starts { start.days_on(length) == wanted.days_on(length) }
+}
+
+spec fn Start.days_on(self, length: Int) -> [Bool] {
+  range_list(0, length).map(day => @is_on_duty(day))
 }
 
 fn cycle_length(need_count: Size, patterns: [Pattern]) -> Size {
   require need_count > 0
+  claim if succeeds { result > 0 and result % need_count == 0 }
+  claim if succeeds {
+    every pattern in patterns { result % pattern.days.size == 0 }
+  }
 
   if need_count > max_days { fail TooLarge.cycle }
   var length: Int = need_count
-  for pattern in patterns {
-    length *= pattern.days.size / length.gcd(pattern.days.size)
+  for at, pattern in patterns {
+    invariant length > 0 and length % need_count == 0
+    invariant every earlier in 0..at { length % patterns[earlier].days.size == 0 }
+
+    length = common_multiple(length, pattern.days.size)
     if length > max_days { fail TooLarge.cycle }
   }
 
   length
 }
 
+fn common_multiple(a: Size, b: Size) -> Size {
+  require a > 0, b > 0
+  claim result > 0 and result % b == 0
+  claim every divisor: Size {
+    if divisor > 0 and a % divisor == 0 { result % divisor == 0 }
+  }
+
+  var times = 1
+  while a * times % b != 0 { times += 1 }
+  prove every divisor: Size {
+    if divisor > 0 and a % divisor == 0 { a * times % divisor == 0 }
+  } by {
+    same_remainder(0, a, times, divisor)
+  }
+
+  a * times
+}
+
 // Leaves out a start that works the same days as an earlier one. Otherwise the search would have to
 // try every way of sharing officers between the two.
 fn distinct_starts(patterns: [Pattern], length: Size) -> List<Start> {
+  claim lists_starts_of(result, patterns, length)
+
   var starts = List<Start>(), seen = Set<List<Bool>>()
-  for pattern in patterns {
+  for at, pattern in patterns {
+    invariant every start in starts { patterns.has(start.pattern) }
+    invariant every duties in seen {
+      any start in starts { start.days_on(length) == duties }
+    }
+
+    invariant every done in patterns[..at] {
+      every day in 0..done.days.size {
+        has_equivalent(starts, Start { pattern: done, day }, length)
+      }
+    }
+
     for day in 0..pattern.days.size {
+      invariant every start in starts { patterns.has(start.pattern) }
+      invariant every duties in seen {
+        any start in starts { start.days_on(length) == duties }
+      }
+
+      invariant every done in patterns[..at] {
+        every first in 0..done.days.size {
+          has_equivalent(starts, Start { pattern: done, day: first }, length)
+        }
+      }
+
+      invariant every earlier in 0..day {
+        has_equivalent(starts, Start { pattern, day: earlier }, length)
+      }
+
       start = Start { pattern, day }
       if seen.add(start.duties(length)) { starts.push(start) }
     }
@@ -73,7 +162,11 @@ fn distinct_starts(patterns: [Pattern], length: Size) -> List<Start> {
 }
 
 // Says for each of the first `length` days whether this start is on duty.
-pub fn Start.duties(self, length: Size) -> List<Bool> { List.filled_by(length, day => @works(day)) }
+pub fn Start.duties(self, length: Size) -> List<Bool> {
+  claim result == @days_on(length)
+
+  List.filled_by(length, day => @works(day))
+}
 
 pub spec fn Problem.cover(self, roster: [Int], day: Int) -> Int {
   range_list(0, @starts.size)
@@ -112,4 +205,34 @@ pub fn Problem.accepts(self, roster: [Int]) -> Bool {
   }
 
   true
+}
+
+proof fn same_remainder(number: Int, length: Int, times: Int, divisor: Int) {
+  require divisor > 0, length > 0, length % divisor == 0
+  claim (number + length * times).floor_mod(divisor) == number.floor_mod(divisor)
+
+  spec quotient = number.floor_div(divisor) + length / divisor * times
+  prove length == length / divisor * divisor
+  prove number + length * times == quotient * divisor + number.floor_mod(divisor)
+  prove (number + length * times).floor_div(divisor) == quotient
+}
+
+proof fn cover_repeats(problem: Problem, needs: [Need], roster: [Int]) {
+  spec length = problem.needs.size
+
+  require needs.size > 0, length > 0, length % needs.size == 0
+  require every day in 0..length { problem.needs[day] == needs[day % needs.size] }
+  require every start in problem.starts { length % start.pattern.days.size == 0 }
+  require problem.is_covered_by(roster)
+
+  claim every day: Size { problem.cover(roster, day) >= needs[day % needs.size] } by {
+    same_remainder(day % length, length, day / length, needs.size)
+    prove every start in problem.starts {
+      start.is_on_duty(day) == start.is_on_duty(day % length)
+    } by {
+      same_remainder(day % length - start.day, length, day / length, start.pattern.days.size)
+    }
+
+    prove problem.cover(roster, day) == problem.cover(roster, day % length)
+  }
 }
