@@ -184,6 +184,12 @@ pub spec fn Problem.is_covered_by(self, roster: [Int]) -> Bool {
     and every day in 0..@needs.size { @cover(roster, day) >= @needs[day] }
 }
 
+pub spec fn Problem.takes_at_least(self, headcount: Int) -> Bool {
+  every roster: List<Int> {
+    if @is_covered_by(roster) { roster.sum() >= headcount }
+  }
+}
+
 pub fn Problem.on_duty(self, roster: [Int], day: Size) -> Int {
   require roster.size == @starts.size
   claim result == @cover(roster, day)
