@@ -1,5 +1,6 @@
 // Problems for the tests of every module, and a slow model to compare with.
 import big { Nat }
+import random
 import ./pattern { Pattern }
 import ./problem { Need, Problem }
 
@@ -11,3 +12,16 @@ pub fn problem_of(needs: [Need], patterns: [Str]) -> Problem {
 pub fn post_office() -> Problem { problem_of([17, 13, 15, 19, 14, 16, 11], ["5on2off"]) }
 
 pub fn nats(numbers: [u64]) -> List<Nat> { numbers.map(number => Nat.from_u64(number)) }
+
+// A problem of `days` days, with needs up to `most`, and patterns that are as long as the cycle.
+pub fn random_problem(seed: u64, days: Size, most: Need, pattern_count: Size) -> Problem {
+  var rng = random.new(seed)
+  needs = List.filled_by(days, _ => Need(rng.between(0, most)))
+  Problem(needs, List.filled_by(pattern_count, _ => random_pattern(edit rng, days)))
+}
+
+pub fn random_pattern(edit rng: random.Rng, length: Size) -> Pattern {
+  var days = List.filled_by(length, _ => rng.chance(0.5))
+  days[rng.below(length)] = true
+  Pattern { days }
+}

@@ -31,6 +31,7 @@ pub fn Whole.sign(self) -> Int {
   }
 }
 
+pub fn Whole.abs(self) -> Whole { @times(@sign()) }
 pub fn Whole.times(self, factor: Int) -> Whole { Whole.small(0).plus_times(self, factor) }
 
 // Returns self + other * factor.

@@ -1,0 +1,18 @@
+// Exact fractions, as the solver reports them.
+import big { Integer }
+
+pub data Fraction { numerator: Integer, denominator: Integer } where denominator.sign() > 0
+
+// Shows a fraction that isn't negative in its lowest terms, as in "22 1/3".
+pub fn Fraction.mixed_number(self) -> Text {
+  common = @numerator.magnitude.gcd(@denominator.magnitude).to_integer()
+  denominator = divide(@denominator, common).quotient
+  parts = divide(divide(@numerator, common).quotient, denominator)
+  if parts.remainder.is_zero() { return "{parts.quotient}" }
+  rest = "{parts.remainder}/{denominator}"
+  if parts.quotient.is_zero() { rest } else { "{parts.quotient} {rest}" }
+}
+
+fn divide(number: Integer, divisor: Integer) -> big.Division {
+  number.div_rem_floor(divisor) else panic("a denominator is positive")
+}

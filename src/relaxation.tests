@@ -1,0 +1,65 @@
+import ./counting { Argument }
+import ./examples { post_office, problem_of, random_problem }
+import ./pattern
+
+fn solved(problem: Problem) -> Relaxation {
+  var relaxation = Relaxation(problem)
+  expect relaxation.solve(() => false)
+  relaxation
+}
+
+// If the weights prove that no less will do, and every need is met, the answer is the best there
+// is.
+fn expect_optimal(problem: Problem, relaxation: Relaxation) {
+  argument = Argument(problem, relaxation.weights())
+  total = relaxation.total()
+  expect argument.needed.to_integer() == total.numerator
+  expect argument.most_earned.to_integer().compare(total.denominator) <= 0
+
+  var shares = List.filled(problem.starts.size, Whole.small(0))
+  for row in relaxation.rows {
+    if row.variable < shares.size { shares[row.variable] = row.equation.value }
+  }
+
+  var sum = Whole.small(0)
+  for share in shares { sum = sum.plus_times(share, 1) }
+  expect shares.all(share => share.sign() >= 0) and sum.to_integer() == total.numerator
+  for day, need in problem.needs {
+    var spare = relaxation.denominator.times(-need)
+    for at, start in problem.starts { spare = spare.plus_times(shares[at], Int(start.works(day))) }
+    expect spare.sign() >= 0
+  }
+}
+
+test "known answers in fractions" {
+  expect solved(post_office()).total().mixed_number() == "22 1/3"
+  expect solved(problem_of([1], ["5on2off"])).total().mixed_number() == "1 2/5"
+  expect solved(problem_of([0], ["5on2off"])).total().mixed_number() == "0"
+}
+
+test "the answer meets every need, and its weights prove it" (seed: u64, days: u8) {
+  problem = random_problem(seed, 1 + Int(days) % 20, 30, 2)
+  expect_optimal(problem, solved(problem))
+}
+
+test "the fractions stay exact when they outgrow 64 bits" {
+  problem = problem_of(
+    [1_000_000_000],
+    [pattern.picture(random_problem(1, 53, 0, 1).starts[0].pattern.days)],
+  )
+  relaxation = solved(problem)
+  expect relaxation.denominator is :large(_)
+  expect_optimal(problem, relaxation)
+}
+
+test "Bland's rule reaches the best answer too" (seed: u64) {
+  problem = random_problem(seed, 9, 3, 2)
+  var relaxation = Relaxation(problem)
+  loop {
+    relaxation.stalls = max_stalls + 1
+    breach = relaxation.choose_breach() else break
+    relaxation.pivot(breach, relaxation.choose_column(breach) else panic("no column"))
+  }
+
+  expect_optimal(problem, relaxation)
+}
