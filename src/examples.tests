@@ -1,4 +1,4 @@
-// Problems for the tests of every module, and a slow model to compare with.
+// Problems for the tests of every module.
 import big { Nat }
 import random
 import ./pattern { Pattern }

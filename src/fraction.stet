@@ -3,6 +3,11 @@ import big { Integer }
 
 pub data Fraction { numerator: Integer, denominator: Integer } where denominator.sign() > 0
 
+pub fn Fraction.floor(self) -> Integer { divide(@numerator, @denominator).quotient }
+
+// What's left above the floor, as a numerator over the same denominator.
+pub fn Fraction.remainder(self) -> Integer { divide(@numerator, @denominator).remainder }
+
 // Shows a fraction that isn't negative in its lowest terms, as in "22 1/3".
 pub fn Fraction.mixed_number(self) -> Text {
   common = @numerator.magnitude.gcd(@denominator.magnitude).to_integer()

@@ -6,6 +6,7 @@
 //
 // Nothing here is trusted. It proposes weights and rosters, which proved code then judges.
 import big { Nat }
+import ./cases { Evidence, Range }
 import ./fraction { Fraction }
 import ./problem { Problem }
 import ./whole { Whole, combine }
@@ -47,30 +48,74 @@ pub fn Relaxation.new(problem: Problem) -> Relaxation {
   }
 }
 
-// Returns false if it was stopped first.
-pub fn Relaxation.solve(edit self, should_stop: fn() -> Bool) -> Bool {
-  while @choose_breach() is some(breach) {
-    if should_stop() { return false }
-    column = @choose_column(breach) else panic("enough officers can cover any day")
+pub type Outcome = solved | stopped | ruled_out(Evidence)
+
+// Ends early if nothing within the limits covers the needs with at most `budget` officers.
+pub fn Relaxation.solve(edit self, budget: Int?, should_stop: fn() -> Bool) -> Outcome {
+  loop {
+    if budget is some(most) and @headcount.value.plus_times(@denominator, -most).sign() > 0 {
+      return :ruled_out(Evidence { weights: @weights(), rate: @denominator.to_integer() })
+    }
+
+    breach = @choose_breach() else return :solved
+    if should_stop() { return :stopped }
+    column = @choose_column(breach) else return :ruled_out(@why_stuck(@rows[breach.row]))
     @pivot(breach, column)
   }
+}
 
-  true
+// Sets new limits on the starts, so that solving goes on from the last answer.
+pub fn Relaxation.restrict(edit self, ranges: [Range]) {
+  for start, range in ranges { @limits[start] = Limits { low: range.low, high: range.high } }
+  @stalls = 0
+  for column in 0..@held.size {
+    held = @held[column]
+    range = ranges.get(held.variable) else continue
+
+    // The method relies on each start being held at whichever limit makes the headcount lower.
+    cost = @headcount.slopes[column].sign()
+    limit = if cost < 0 or (cost == 0 and held.at >= range.high) { range.high } else { range.low }
+    if limit == held.at { continue }
+    for edit row in @rows { row.equation.shift(column, limit - held.at) }
+    @headcount.shift(column, limit - held.at)
+    @held[column].at = limit
+  }
+}
+
+fn Equation.shift(edit self, column: Size, change: Int) {
+  @value = @value.plus_times(@slopes[column], change)
 }
 
 pub fn Relaxation.total(self) -> Fraction { @fraction(@headcount.value) }
 
+// How many officers take each start, once the equations are solved.
+pub fn Relaxation.shares(self) -> List<Fraction> {
+  var values = List.filled(@limits.size, Whole.small(0))
+  for held in @held { values[held.variable] = @denominator.times(held.at) }
+  for row in @rows { values[row.variable] = row.equation.value }
+  values[..@held.size].map(value => @fraction(value))
+}
+
 // The weight of a day is what one more officer on it would add to the headcount, times the
 // denominator. Once the equations are solved, no other weights give a better bound.
-pub fn Relaxation.weights(self) -> List<Nat> {
+pub fn Relaxation.weights(self) -> List<Nat> { @weights_in(@headcount) }
+
+fn Relaxation.weights_in(self, equation: Equation) -> List<Nat> {
   var weights = List.filled(@rows.size, Nat.zero())
   for column, held in @held {
     if @day_of(held.variable) is some(day) {
-      weights[day] = @headcount.slopes[column].to_integer().magnitude
+      weights[day] = equation.slopes[column].to_integer().magnitude
     }
   }
 
   weights
+}
+
+// A row that nothing can mend is a weighted count of days that comes up short.
+fn Relaxation.why_stuck(self, row: Row) -> Evidence {
+  var weights = @weights_in(row.equation)
+  if @day_of(row.variable) is some(day) { weights[day] = @denominator.to_integer().magnitude }
+  Evidence { weights, rate: big.Integer.from_int(0) }
 }
 
 fn Relaxation.day_of(self, variable: Size) -> Size? { Size.of(variable - @held.size) }

@@ -4,7 +4,7 @@ import ./pattern
 
 fn solved(problem: Problem) -> Relaxation {
   var relaxation = Relaxation(problem)
-  expect relaxation.solve(() => false)
+  expect relaxation.solve(none, () => false) is :solved
   relaxation
 }
 
@@ -16,17 +16,16 @@ fn expect_optimal(problem: Problem, relaxation: Relaxation) {
   expect argument.needed.to_integer() == total.numerator
   expect argument.most_earned.to_integer().compare(total.denominator) <= 0
 
-  var shares = List.filled(problem.starts.size, Whole.small(0))
-  for row in relaxation.rows {
-    if row.variable < shares.size { shares[row.variable] = row.equation.value }
-  }
-
-  var sum = Whole.small(0)
-  for share in shares { sum = sum.plus_times(share, 1) }
-  expect shares.all(share => share.sign() >= 0) and sum.to_integer() == total.numerator
+  shares = relaxation.shares().map(share => share.numerator)
+  var sum = big.Integer.from_int(0)
+  for share in shares { sum = sum.add(share) }
+  expect shares.all(share => share.sign() >= 0) and sum == total.numerator
   for day, need in problem.needs {
-    var spare = relaxation.denominator.times(-need)
-    for at, start in problem.starts { spare = spare.plus_times(shares[at], Int(start.works(day))) }
+    var spare = total.denominator.mul_int(-need)
+    for at, start in problem.starts {
+      if start.works(day) { spare = spare.add(shares[at]) }
+    }
+
     expect spare.sign() >= 0
   }
 }
@@ -62,4 +61,19 @@ test "Bland's rule reaches the best answer too" (seed: u64) {
   }
 
   expect_optimal(problem, relaxation)
+}
+
+test "solving goes on under new limits, and sees when they're impossible" {
+  var relaxation = solved(problem_of([1], ["XX."]))
+  (nobody, anybody) = (Range { low: 0, high: 0 }, Range { low: 0, high: 9 })
+  relaxation.restrict([nobody, anybody, anybody])
+  expect relaxation.solve(1, () => false) is :ruled_out(_)
+  expect relaxation.solve(2, () => false) is :solved and relaxation.total().mixed_number() == "2"
+
+  relaxation.restrict([nobody, nobody, anybody])
+  expect relaxation.solve(none, () => false) is :ruled_out(_)
+
+  relaxation.restrict([anybody, anybody, anybody])
+  expect relaxation.solve(none, () => false) is :solved
+  expect relaxation.total().mixed_number() == "1 1/2"
 }

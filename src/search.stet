@@ -1,0 +1,69 @@
+// Solves a problem in fractions, and then branches toward whole people.
+//
+// The search asks whether a roster can meet the lower bound. If every case is ruled out, the bound
+// goes up by one and it asks again, so there's a true bound and a roster whenever it's stopped.
+import ./cases { Cases }
+import ./counting { Argument }
+import ./draft { Draft }
+import ./fraction { Fraction }
+import ./problem { Problem }
+import ./relaxation { Relaxation }
+import ./weighting { simple_argument }
+
+pub data Solution {
+  roster: List<Int>,
+  lower_bound: Int,  // the argument's bound, or more if the search has raised it
+  argument: Argument,
+  in_fractions: Fraction?,  // none if it was stopped before the equations were solved
+  cases_closed: Int,
+}
+
+pub fn solve(problem: Problem, should_stop: fn() -> Bool) -> Solution {
+  claim problem.is_covered_by(result.roster)
+  claim problem.takes_at_least(result.lower_bound)
+  claim problem.takes_at_least(result.argument.bound)
+
+  var relaxation = Relaxation(problem)
+  outcome = relaxation.solve(none, should_stop)
+  in_fractions = if outcome is :solved { relaxation.total() } else { none }
+  argument = simple_argument(problem, relaxation.weights(), should_stop)
+
+  var draft = Draft(problem)
+  draft.complete(List.filled(problem.starts.size, 0))
+  var search = Cases(problem, draft.roster, argument.bound), cases_closed = 0
+  while search.gap() > 0 and not should_stop() {
+    relaxation.restrict(search.current())
+    match relaxation.solve(search.lower_bound, should_stop) {
+      :stopped => break
+      :solved => branch(edit search, edit draft, relaxation.shares())
+      :ruled_out(evidence) => {
+        if not search.close(evidence) { panic("the solver's evidence doesn't hold") }
+        cases_closed += 1
+      }
+    }
+  }
+
+  Solution {
+    roster: search.roster,
+    lower_bound: search.lower_bound,
+    argument,
+    in_fractions,
+    cases_closed,
+  }
+}
+
+// Rounds an answer in fractions to a roster, and splits on the share that's nearest to rounding up.
+fn branch(edit search: Cases, edit draft: Draft, shares: [Fraction]) {
+  floors = shares.map(share => share.floor().to_int() else panic("a share is within its range"))
+  draft.complete(floors)
+  search.offer(draft.roster)
+
+  // The shares have one denominator, so their remainders can be compared.
+  remainders = shares.map(share => share.remainder())
+  var chosen = 0
+  for start, remainder in remainders {
+    if remainder.compare(remainders[chosen]) > 0 { chosen = start }
+  }
+
+  if not remainders[chosen].is_zero() { search.split(chosen, floors[chosen]) }
+}

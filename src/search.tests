@@ -1,0 +1,68 @@
+import random
+import ./examples { post_office, problem_of, random_pattern, random_problem }
+import ./model { after_hiring, fewest_officers }
+import ./problem { Need }
+
+fn finished(problem: Problem) -> Solution { solve(problem, () => false) }
+
+fn stopped_after(problem: Problem, checks: Int) -> Solution {
+  var asked = 0
+  solve(problem, () => {
+    asked += 1
+    asked > checks
+  })
+}
+
+test "counting proves the post office's minimum" {
+  solution = finished(post_office())
+  expect solution.roster.sum() == 23 and solution.argument.bound == 23
+}
+
+// The odd days and the even days each take 1 1/2 officers, and nobody can work both.
+test "the search proves a minimum that counting can't" {
+  solution = finished(problem_of([1], ["X.X..."]))
+  expect solution.argument.bound == 3
+  expect solution.roster.sum() == 4 and solution.lower_bound == 4
+}
+
+test "no needs take nobody, and the largest needs fit" {
+  expect finished(problem_of([0, 0], ["5on2off"])).roster.sum() == 0
+  expect finished(problem_of([1_000_000_000], ["5on2off"])).roster.sum() == 1_400_000_000
+}
+
+test "the answer matches the slow model" (seed: u64) {
+  var rng = random.new(seed)
+  cycle = rng.between(1, 8)
+  lengths = [1, 2, 3, 4, cycle, cycle, cycle].filter(length => cycle % length == 0)
+  needs = List.filled_by(lengths[rng.below(lengths.size)], _ => rng.between(0, 2))
+  patterns = List.filled_by(rng.between(1, 2), _ => {
+    length = lengths[rng.below(lengths.size)]
+    random_pattern(edit rng, length)
+  })
+
+  problem = Problem(needs.map(need => Need(need)), patterns)
+  solution = finished(problem)
+  fewest = fewest_officers(needs, patterns.map(pattern => pattern.days), cycle)
+  expect solution.roster.sum() == fewest and solution.lower_bound == fewest
+
+  var unmet = List.filled_by(cycle, day => needs[day % needs.size])
+  for at, start in problem.starts {
+    for _ in 0..solution.roster[at] { unmet = after_hiring(unmet, start.pattern.days, start.day) }
+  }
+
+  expect unmet.sum() == 0
+}
+
+test "given time, the search closes the gap on problems that are too large for the model" (
+  seed: u64,
+) {
+  solution = finished(random_problem(seed, 14, 9, 1))
+  expect solution.roster.sum() == solution.lower_bound
+}
+
+test "wherever it's stopped, the roster covers and the gap holds the minimum" {
+  problem = problem_of([3], ["X.X..."])
+  solution = stopped_after(problem, each(0..40))
+  expect problem.accepts(solution.roster)
+  expect solution.argument.bound <= solution.lower_bound <= 10 <= solution.roster.sum()
+}
