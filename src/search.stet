@@ -10,18 +10,45 @@ import ./problem { Problem }
 import ./relaxation { Relaxation }
 import ./weighting { simple_argument }
 
-pub data Solution {
-  roster: List<Int>,
-  lower_bound: Int,  // the argument's bound, or more if the search has raised it
-  argument: Argument,
-  in_fractions: Fraction?,  // none if it was stopped before the equations were solved
-  cases_closed: Int,
+pub type Solution {
+  pub readonly problem: Problem,
+  pub readonly roster: List<Int>,
+  pub readonly lower_bound: Int,  // the argument's bound, or more if the search has raised it
+  pub readonly argument: Argument,
+  pub readonly in_fractions: Fraction?,  // none if it was stopped before the equations were solved
+  pub readonly cases_closed: Int,
+}
+  claim @problem.is_covered_by(@roster)
+  claim @problem.takes_at_least(@lower_bound)
+  claim @problem.takes_at_least(@argument.bound)
+
+pub type Verdict = minimum_by_counting | minimum_by_search | gap(Int)
+
+pub fn Solution.headcount(self) -> Int {
+  claim result == @roster.sum()
+
+  @roster.sum()
 }
 
+pub fn Solution.verdict(self) -> Verdict {
+  // Nobody can answer "the minimum" with a smaller roster, or save more officers than the gap.
+  claim every other: List<Int> {
+    if @problem.is_covered_by(other) {
+      @roster.sum() - other.sum() <= if result is :gap(gap) { gap } else { 0 }
+    }
+  }
+
+  claim (result is :minimum_by_counting) == (@roster.sum() == @argument.bound)
+  claim if result is :gap(gap) { gap > 0 and @lower_bound + gap == @roster.sum() }
+
+  headcount = @headcount()
+  if headcount == @argument.bound { return :minimum_by_counting }
+  if headcount == @lower_bound { :minimum_by_search } else { :gap(headcount - @lower_bound) }
+}
+
+// `should_stop` is asked between steps of the work.
 pub fn solve(problem: Problem, should_stop: fn() -> Bool) -> Solution {
-  claim problem.is_covered_by(result.roster)
-  claim problem.takes_at_least(result.lower_bound)
-  claim problem.takes_at_least(result.argument.bound)
+  claim result.problem == problem
 
   var relaxation = Relaxation(problem)
   outcome = relaxation.solve(none, should_stop)
@@ -44,6 +71,7 @@ pub fn solve(problem: Problem, should_stop: fn() -> Bool) -> Solution {
   }
 
   Solution {
+    problem,
     roster: search.roster,
     lower_bound: search.lower_bound,
     argument,

@@ -16,6 +16,7 @@ fn stopped_after(problem: Problem, checks: Int) -> Solution {
 test "counting proves the post office's minimum" {
   solution = finished(post_office())
   expect solution.roster.sum() == 23 and solution.argument.bound == 23
+  expect solution.verdict() == :minimum_by_counting
 }
 
 // The odd days and the even days each take 1 1/2 officers, and nobody can work both.
@@ -23,6 +24,12 @@ test "the search proves a minimum that counting can't" {
   solution = finished(problem_of([1], ["X.X..."]))
   expect solution.argument.bound == 3
   expect solution.roster.sum() == 4 and solution.lower_bound == 4
+  expect solution.verdict() == :minimum_by_search
+}
+
+test "the fewest officers aren't called the minimum until that's proved" {
+  solution = stopped_after(problem_of([1], ["X.X..."]), 0)
+  expect solution.headcount() == 4 and solution.verdict() == :gap(1)
 }
 
 test "no needs take nobody, and the largest needs fit" {
