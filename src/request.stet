@@ -1,0 +1,50 @@
+// What the planner entered, in the planner's own terms.
+import ./pattern { Pattern }
+import ./problem { Need, Problem, max_need }
+
+pub data Request { days: List<Day>, patterns: List<Pattern> }
+  where days.size > 0 and patterns.size > 0
+
+pub data Day { name: Text?, need: Need }
+pub data Mistake { message: Text }
+
+pub fn Request.parse(needs: [Text], patterns: [Text]) -> Request {
+  if needs.is_empty() {
+    fail Mistake { message: "give the officers needed on each day, as in 4 4 6" }
+  }
+
+  if patterns.is_empty() {
+    fail Mistake { message: "give a duty pattern, as in --pattern 5on2off" }
+  }
+
+  Request {
+    days: needs.map(text => parse_day(text)),
+    patterns: patterns.map(text => parse_pattern(text)),
+  }
+}
+
+// Reads "17" or "Mon=17". A comma is refused, since "1,200" could be one day or two.
+fn parse_day(text: Str) -> Day {
+  (before, after) = text.cut_last('=')
+  number = (after else before).parse_digits(10)
+  if number is some(whole) and Need.of(whole) is some(need) {
+    return Day { name: if after is none or before.is_blank() { none } else { before }, need }
+  }
+
+  fail Mistake {
+    message: "need \"{text}\": write a whole number from 0 to {max_need}, as in 17 or Mon=17",
+  }
+}
+
+fn parse_pattern(text: Str) -> Pattern {
+  Pattern.parse(text) catch e { fail Mistake { message: "pattern \"{text}\": {e.message}" } }
+}
+
+pub fn Request.problem(self) -> Problem {
+  Problem(@days.map(day => day.need), @patterns) catch e { fail Mistake { message: e.message } }
+}
+
+// Names a day of the cycle, as in "9 Tue". People count the days from 1.
+pub fn Request.label(self, day: Size) -> Text {
+  if @days[day % @days.size].name is some(name) { "{day + 1} {name}" } else { "{day + 1}" }
+}

@@ -1,0 +1,15 @@
+test "a day may have a name, which repeats with its need" {
+  request = Request.parse(["Mon=17", "0", "=1000000000"], ["X."])
+  expect request.problem().needs == [17, 0, 1_000_000_000, 17, 0, 1_000_000_000]
+  expect [0, 1, 2, 3].map(day => request.label(day)) == ["1 Mon", "2", "3", "4 Mon"]
+}
+
+test "a need is a whole number in range" {
+  text = each("-1", "2.5", "1,200", "1000000001", "99999999999999999999", "Mon", "Mon=", "")
+  expect Request.parse([text], ["X."]) fails Mistake { .. }
+}
+
+test "needs and patterns are both required" {
+  expect Request.parse([], ["X."]) fails Mistake { .. }
+  expect Request.parse(["1"], []) fails Mistake { .. }
+}
