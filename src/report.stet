@@ -1,4 +1,5 @@
 // Words a solution for the planner.
+import big { Nat }
 import unicode
 import ./pattern { picture }
 import ./problem { Start }
@@ -6,7 +7,16 @@ import ./request { Request }
 import ./search { Solution }
 
 pub fn report(request: Request, solution: Solution) -> Text {
-  sections = [summary(solution), pattern_table(request, solution), day_table(request, solution)]
+  var sections: List<Text> = [
+    summary(solution),
+    pattern_table(request, solution),
+    day_table(request, solution),
+  ]
+  if solution.problem.needs.any(need => need > 0) {
+    sections += counting_argument(request, solution)
+  }
+
+  if solution.lower_bound > solution.argument.bound { sections.push(search_note(solution)) }
   sections.join("\n")
 }
 
@@ -57,6 +67,77 @@ fn cover_cells(on_duty: Int, need: Int) -> List<Text> {
   [on_duty, need, on_duty - need].map(count => count.with_commas())
 }
 
+fn counting_argument(request: Request, solution: Solution) -> List<Text> {
+  argument = solution.argument
+  (needed, most) = (points(argument.needed), points(argument.most_earned))
+  fewer = argument.bound - 1
+  earned_by_fewer = points(argument.most_earned.mul(Nat.from_u64(u64(fewer))))
+  [
+    "A lower bound to check by hand: at least {officers(argument.bound)}\n"
+      + "An officer earns a day's weight in points by working it. Days not listed weigh 0.\n",
+    weight_table(request, solution),
+    "Whichever way an officer starts, their points come to at most {most}.\n"
+      + repeats_note(request, solution),
+    earnings_table(request, solution),
+    "So {officers(fewer)} can earn at most {fewer.with_commas()} x {most} = {earned_by_fewer} of the {needed} needed.\n",
+  ]
+}
+
+fn weight_table(request: Request, solution: Solution) -> Text {
+  var rows: List<List<Text>> = [["Day", "Need", "Weight", "Points needed"]]
+  for day, weight in solution.argument.weights {
+    if weight.is_zero() { continue }
+    need = solution.problem.needs[day]
+    product = weight.mul(Nat.from_u64(u64(need)))
+    rows.push([request.label(day), need.with_commas(), points(weight), points(product)])
+  }
+
+  rows.push(["Total", "", "", points(solution.argument.needed)])
+  table_of_numbers(rows)
+}
+
+fn earnings_table(request: Request, solution: Solution) -> Text {
+  argument = solution.argument
+  var rows: List<List<Text>> = [["Pattern", "Start", "Points", "Weighted days worked"]]
+  for at, start in solution.problem.starts {
+    earns = List.filled_by(
+      argument.weights.size,
+      day => not argument.weights[day].is_zero() and start.works(day),
+    )
+    name = pattern_name(pattern_of(request, start))
+    rows.push([name, request.label(start.day), points(argument.earnings[at]), day_list(earns)])
+  }
+
+  unicode.format_table(rows, [:left, :left, :right, :left])
+}
+
+fn repeats_note(request: Request, solution: Solution) -> Text {
+  if solution.problem.starts.size == request.patterns.sum(pattern => pattern.days.size) {
+    return ""
+  }
+
+  "A start that isn't listed works the same days as one that is.\n"
+}
+
+// Lists the days that are true, as in "1, 3-5".
+fn day_list(days: [Bool]) -> Text {
+  var runs = List<Text>(), last = 0
+  for run in days.chunks_by(is_listed => is_listed) {
+    first = last + 1
+    last += run.size
+    if run[0] {
+      runs.push(if first == last { "{first}" } else { "{first}-{last}" })
+    }
+  }
+
+  if runs.is_empty() { "none" } else { runs.join(", ") }
+}
+
+fn search_note(solution: Solution) -> Text {
+  ruled_out = officers(solution.lower_bound - 1)
+  "A search in whole people went further, and ruled out every roster of up to {ruled_out}.\n"
+}
+
 // For each pattern, how many officers start it on each of its first days.
 fn starters(request: Request, solution: Solution) -> List<List<Int>> {
   var counts = request.patterns.map(pattern => List.filled(pattern.days.size, 0))
@@ -72,6 +153,7 @@ fn pattern_of(request: Request, start: Start) -> Size {
 }
 
 fn pattern_name(at: Size) -> Text { "P{at + 1}" }
+fn points(number: Nat) -> Text { number.decimal().with_commas() }
 fn officers(count: Int) -> Text { count.with_noun("officer") }
 
 // The first column has labels.

@@ -16,7 +16,6 @@ pub type Solution {
   pub readonly lower_bound: Int,  // the argument's bound, or more if the search has raised it
   pub readonly argument: Argument,
   pub readonly in_fractions: Fraction?,  // none if it was stopped before the equations were solved
-  pub readonly cases_closed: Int,
 }
   claim @problem.is_covered_by(@roster)
   claim @problem.takes_at_least(@lower_bound)
@@ -57,7 +56,7 @@ pub fn solve(problem: Problem, should_stop: fn() -> Bool) -> Solution {
 
   var draft = Draft(problem)
   draft.complete(List.filled(problem.starts.size, 0))
-  var search = Cases(problem, draft.roster, argument.bound), cases_closed = 0
+  var search = Cases(problem, draft.roster, argument.bound)
   while search.gap() > 0 and not should_stop() {
     relaxation.restrict(search.current())
     match relaxation.solve(search.lower_bound, should_stop) {
@@ -65,7 +64,6 @@ pub fn solve(problem: Problem, should_stop: fn() -> Bool) -> Solution {
       :solved => branch(edit search, edit draft, relaxation.shares())
       :ruled_out(evidence) => {
         if not search.close(evidence) { panic("the solver's evidence doesn't hold") }
-        cases_closed += 1
       }
     }
   }
@@ -76,7 +74,6 @@ pub fn solve(problem: Problem, should_stop: fn() -> Bool) -> Solution {
     lower_bound: search.lower_bound,
     argument,
     in_fractions,
-    cases_closed,
   }
 }
 
