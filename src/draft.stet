@@ -4,9 +4,9 @@ import ./problem { Problem }
 
 pub type Draft {
   pub readonly roster: List<Int>,
-  days_worked: List<List<Size>>,  // for each start
-  workers: List<List<Size>>,      // for each day, the starts that work it
-  spare: List<Int>,               // for each day, and negative if it's short
+  pub readonly days_worked: List<List<Size>>,  // for each start
+  pub readonly workers: List<List<Size>>,      // for each day, the starts that work it
+  pub readonly spare: List<Int>,               // for each day, and negative if it's short
 }
 
 // Begins with nobody employed.
@@ -32,7 +32,7 @@ pub fn Draft.complete(edit self, rough: [Int]) {
   @trim()
 }
 
-fn Draft.add(edit self, start: Size, count: Int) {
+pub fn Draft.add(edit self, start: Size, count: Int) {
   @roster[start] += count
   for day in @days_worked[start] { @spare[day] += count }
 }

@@ -8,7 +8,11 @@ import ./draft { Draft }
 import ./fraction { Fraction }
 import ./problem { Problem }
 import ./relaxation { Relaxation }
+import ./walk { Walk }
 import ./weighting { simple_argument }
+
+// The walk takes turns with the branching, and this gives each a similar share of the time.
+const steps_per_turn = 200
 
 pub type Solution {
   pub readonly problem: Problem,
@@ -57,6 +61,7 @@ pub fn solve(problem: Problem, should_stop: fn() -> Bool) -> Solution {
   var draft = Draft(problem)
   draft.complete(List.filled(problem.starts.size, 0))
   var search = Cases(problem, draft.roster, argument.bound)
+  var walk = Walk(draft)
   while search.gap() > 0 and not should_stop() {
     relaxation.restrict(search.current())
     match relaxation.solve(search.lower_bound, should_stop) {
@@ -66,6 +71,8 @@ pub fn solve(problem: Problem, should_stop: fn() -> Bool) -> Solution {
         if not search.close(evidence) { panic("the solver's evidence doesn't hold") }
       }
     }
+
+    take_a_walk(edit search, edit walk, should_stop)
   }
 
   Solution {
@@ -91,4 +98,12 @@ fn branch(edit search: Cases, edit draft: Draft, shares: [Fraction]) {
   }
 
   if not remainders[chosen].is_zero() { search.split(chosen, floors[chosen]) }
+}
+
+fn take_a_walk(edit search: Cases, edit walk: Walk, should_stop: fn() -> Bool) {
+  walk.catch_up(search.roster)
+  for _ in 0..steps_per_turn {
+    if search.gap() == 0 or should_stop() { return }
+    if walk.step() is some(roster) { search.offer(roster) }
+  }
 }

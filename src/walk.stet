@@ -1,0 +1,60 @@
+// Looks for a smaller roster by dropping an officer, and then moving the others one at a time until
+// no day is short. On a long cycle this finds good rosters much sooner than branching does.
+import random
+import ./draft { Draft }
+
+pub type Walk {
+  draft: Draft,
+  // for each day. It grows while the day is short, which gets the walk out of ruts
+  urgency: List<Int>,
+  last_filled: Size? = none,
+  rng: random.Rng = random.new(1),  // A fixed seed gives the same answer to the same question.
+}
+
+pub fn Walk.new(draft: Draft) -> Walk { Walk { draft, urgency: List.filled(draft.spare.size, 1) } }
+
+// Goes on from `roster` if the walk would otherwise find nothing smaller.
+pub fn Walk.catch_up(edit self, roster: [Int]) {
+  if roster.sum() <= @draft.roster.sum() { @draft.complete(roster) }
+}
+
+// Returns the roster if it covers every day, and goes on with one officer fewer.
+pub fn Walk.step(edit self) -> List<Int>? {
+  var short_days = List<Size>()
+  for day, spare in @draft.spare {
+    if spare < 0 { short_days.push(day) }
+  }
+
+  short_day = @rng.choice(short_days) else {
+    found = @draft.roster
+    _ = @drop_officer()
+    return found
+  }
+
+  for day in short_days { @urgency[day] += 1 }
+  dropped = @drop_officer()
+  filled = @draft.workers[short_day].max_by(start => (dropped != start, @urgency_below(start, 0)))
+    else panic("every day has a start that works it")
+  @draft.add(filled, 1)
+  @last_filled = filled
+  none
+}
+
+// Drops the officer who would be missed least, but avoids undoing the last move. Returns their
+// start.
+fn Walk.drop_officer(edit self) -> Size {
+  var taken = List<Size>()
+  for start, count in @draft.roster {
+    if count > 0 { taken.push(start) }
+  }
+
+  dropped = taken.min_by(start => (@last_filled == start, @urgency_below(start, 1)))
+    else panic("the search ends before the walk runs out of officers")
+  @draft.add(dropped, -1)
+  dropped
+}
+
+// Adds up the urgency of this start's days that have less than `spare` to spare.
+fn Walk.urgency_below(self, start: Size, spare: Int) -> Int {
+  @draft.days_worked[start].sum(day => @urgency[day] * Int(@draft.spare[day] < spare))
+}

@@ -1,0 +1,15 @@
+import ./examples { post_office }
+
+test "a walk comes down to the minimum, and only returns rosters that cover" {
+  problem = post_office()
+  var draft = Draft(problem)
+  draft.complete([19, 0, 0, 0, 0, 16, 0])
+  var walk = Walk(draft), best = draft.roster.sum()
+  for _ in 0..200 {
+    roster = walk.step() else continue
+    expect problem.accepts(roster) and roster.sum() <= best
+    best = roster.sum()
+  }
+
+  expect draft.roster.sum() == 35 and best == 23
+}
