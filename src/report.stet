@@ -99,12 +99,13 @@ fn weight_table(request: Request, solution: Solution) -> Text {
 fn earnings_table(request: Request, solution: Solution) -> Text {
   argument = solution.argument
   var rows: List<List<Text>> = [["Pattern", "Start", "Points", "Weighted days worked"]]
+  positions = pattern_positions(request, solution.problem.starts)
   for at, start in solution.problem.starts {
     earns = List.filled_by(
       argument.weights.size,
       day => not argument.weights[day].is_zero() and start.works(day),
     )
-    name = pattern_name(pattern_of(request, start))
+    name = pattern_name(positions[at])
     rows.push([name, request.label(start.day), points(argument.earnings[at]), day_list(earns)])
   }
 
@@ -141,15 +142,19 @@ fn search_note(solution: Solution) -> Text {
 // For each pattern, how many officers start it on each of its first days.
 fn starters(request: Request, solution: Solution) -> List<List<Int>> {
   var counts = request.patterns.map(pattern => List.filled(pattern.days.size, 0))
+  positions = pattern_positions(request, solution.problem.starts)
   for at, start in solution.problem.starts {
-    counts[pattern_of(request, start)][start.day] += solution.roster[at]
+    counts[positions[at]][start.day] += solution.roster[at]
   }
 
   counts
 }
 
-fn pattern_of(request: Request, start: Start) -> Size {
-  request.patterns.find(start.pattern) else panic("every start is of a permitted pattern")
+// For each start, the position of its pattern in the request.
+fn pattern_positions(request: Request, starts: [Start]) -> List<Size> {
+  var positions = Map<List<Bool>, Size>()
+  for at, pattern in request.patterns { _ = positions.get_or_insert(pattern.days, at) }
+  starts.map(start => positions.get(start.pattern.days) else panic("a pattern isn't permitted"))
 }
 
 fn pattern_name(at: Size) -> Text { "P{at + 1}" }

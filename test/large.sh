@@ -1,0 +1,37 @@
+#!/bin/sh
+# Runs the built program, $PROGRAM, on large inputs and against a real clock.
+set -eu
+
+# Prints $1 uneven needs, of at most $2 each.
+needs() {
+  awk -v days="$1" -v most="$2" \
+    'BEGIN { for (day = 0; day < days; day++) printf "%d\n", most - day * day % 13 }'
+}
+
+expect_start() {
+  head -n 1 out | grep -qF -- "$1" || { echo "expected '$1', but got: $(head -n 2 out)"; exit 1; }
+}
+
+# A year of needs, with patterns of one, two and four weeks.
+"$PROGRAM" -p 4on3off -p 2on2off3on2off2on3off -p 4on3off3on1off3on3off4on7off \
+  -t 1m $(needs 364 40) > out
+expect_start 'the minimum'
+
+# A great many patterns.
+"$PROGRAM" -t 1m 2 $(awk 'BEGIN {
+  for (n = 0; n < 8192; n++) {
+    days = "X"
+    for (bit = 1; bit < 8192; bit *= 2) days = days (int(n / bit) % 2 ? "X" : ".")
+    print "-p" days
+  }
+}') > out
+expect_start '2 officers: the minimum'
+
+# The longest cycle, the largest table and the largest needs, all at once.
+"$PROGRAM" -p 31on19off23on27off -t 0s $(needs 100000 1000000000) > out
+expect_start 'the best found before time ran out'
+
+# Crews of two cover this pattern exactly, and an odd need leaves far too many cases to search.
+"$PROGRAM" -p 4on3off3on1off3on3off4on7off -t 500ms 999999999 > out
+expect_start 'the best found before time ran out'
+grep -qF 'It takes at least 1,999,999,998, so a gap of' out
