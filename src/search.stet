@@ -9,10 +9,13 @@ import ./fraction { Fraction }
 import ./problem { Problem }
 import ./relaxation { Relaxation }
 import ./walk { Walk }
-import ./weighting { simple_argument }
+import ./weighting { plain_argument, simple_argument }
 
 // The walk takes turns with the branching, and this gives each a similar share of the time.
 const steps_per_turn = 200
+
+// A step looks at every day of every start, so a very large problem gets fewer steps in a turn.
+const work_per_turn = 50_000_000
 
 pub type Solution {
   pub readonly problem: Problem,
@@ -53,20 +56,28 @@ pub fn Solution.verdict(self) -> Verdict {
 pub fn solve(problem: Problem, should_stop: fn() -> Bool) -> Solution {
   claim result.problem == problem
 
+  // A decent roster comes first, in case there's no time to solve the equations.
+  var draft = Draft(problem)
+  draft.complete(List.filled(problem.starts.size, 0))
+  var search = Cases(problem, draft.roster, plain_argument(problem).bound), walk = Walk(draft)
+  take_a_walk(edit search, edit walk, should_stop)
+
   var relaxation = Relaxation(problem)
   outcome = relaxation.solve(none, should_stop)
   in_fractions = if outcome is :solved { relaxation.total() } else { none }
+  if outcome is :solved { round(edit search, edit draft, relaxation.shares()) }
   argument = simple_argument(problem, relaxation.weights(), should_stop)
 
-  var draft = Draft(problem)
-  draft.complete(List.filled(problem.starts.size, 0))
-  var search = Cases(problem, draft.roster, argument.bound)
-  var walk = Walk(draft)
+  search = Cases(problem, search.roster, argument.bound)
   while search.gap() > 0 and not should_stop() {
     relaxation.restrict(search.current())
     match relaxation.solve(search.lower_bound, should_stop) {
       :stopped => break
-      :solved => branch(edit search, edit draft, relaxation.shares())
+      :solved => {
+        shares = relaxation.shares()
+        round(edit search, edit draft, shares)
+        branch(edit search, shares)
+      }
       :ruled_out(evidence) => {
         if not search.close(evidence) { panic("the solver's evidence doesn't hold") }
       }
@@ -84,12 +95,18 @@ pub fn solve(problem: Problem, should_stop: fn() -> Bool) -> Solution {
   }
 }
 
-// Rounds an answer in fractions to a roster, and splits on the share that's nearest to rounding up.
-fn branch(edit search: Cases, edit draft: Draft, shares: [Fraction]) {
-  floors = shares.map(share => share.floor().to_int() else panic("a share is within its range"))
-  draft.complete(floors)
+fn round(edit search: Cases, edit draft: Draft, shares: [Fraction]) {
+  draft.complete(shares.map(share => whole_officers(share)))
   search.offer(draft.roster)
+}
 
+fn whole_officers(share: Fraction) -> Int {
+  share.floor().to_int() else panic("a share is at most the headcount")
+}
+
+// Splits the current case on the share that's nearest to rounding up. If they're all whole, they're
+// a roster that meets the lower bound, and the search is over.
+fn branch(edit search: Cases, shares: [Fraction]) {
   // The shares have one denominator, so their remainders can be compared.
   remainders = shares.map(share => share.remainder())
   var chosen = 0
@@ -97,12 +114,13 @@ fn branch(edit search: Cases, edit draft: Draft, shares: [Fraction]) {
     if remainder.compare(remainders[chosen]) > 0 { chosen = start }
   }
 
-  if not remainders[chosen].is_zero() { search.split(chosen, floors[chosen]) }
+  if not remainders[chosen].is_zero() { search.split(chosen, whole_officers(shares[chosen])) }
 }
 
 fn take_a_walk(edit search: Cases, edit walk: Walk, should_stop: fn() -> Bool) {
   walk.catch_up(search.roster)
-  for _ in 0..steps_per_turn {
+  work_per_step = search.problem.needs.size * search.problem.starts.size
+  for _ in 0..min(steps_per_turn, work_per_turn.ceil_div(work_per_step)) {
     if search.gap() == 0 or should_stop() { return }
     if walk.step() is some(roster) { search.offer(roster) }
   }

@@ -69,7 +69,14 @@ test "given time, the search closes the gap on problems that are too large for t
 
 test "wherever it's stopped, the roster covers and the gap holds the minimum" {
   problem = problem_of([3], ["X.X..."])
-  solution = stopped_after(problem, each(0..40))
+  solution = stopped_after(problem, each(0..3 * steps_per_turn))
   expect problem.accepts(solution.roster)
   expect solution.argument.bound <= solution.lower_bound <= 10 <= solution.roster.sum()
+}
+
+test "the first roster is improved even if the equations are never solved" {
+  problem = random_problem(1, 60, 30, 1)
+  solution = stopped_after(problem, steps_per_turn)
+  expect solution.in_fractions is none
+  expect solution.headcount() < stopped_after(problem, 0).headcount()
 }

@@ -10,13 +10,18 @@ pub fn simple_argument(problem: Problem, exact: [Nat], should_stop: fn() -> Bool
   require exact.size == problem.needs.size
   claim problem.takes_at_least(result.bound)
 
-  var best = rounded_argument(problem, lowest_terms(exact), should_stop)
-  for weights in [every_needed_day(problem), busiest_day(problem)] {
-    rival = Argument(problem, weights)
-    if is_preferred(rival, best) { best = rival }
-  }
+  plain = plain_argument(problem)
+  rounded = rounded_argument(problem, lowest_terms(exact), should_stop)
+  if is_preferred(plain, rounded) { plain } else { rounded }
+}
 
-  best
+// The better of the two arguments that need no solving.
+pub fn plain_argument(problem: Problem) -> Argument {
+  claim problem.takes_at_least(result.bound)
+
+  one_day = Argument(problem, busiest_day(problem))
+  all_days = Argument(problem, every_needed_day(problem))
+  if is_preferred(one_day, all_days) { one_day } else { all_days }
 }
 
 fn is_preferred(argument: Argument, other: Argument) -> Bool {
