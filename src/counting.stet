@@ -24,6 +24,8 @@ pub fn Argument.new(problem: Problem, weights: [Nat]) -> Argument {
       and points.value() <= result.most_earned.value()
   }
 
+  claim is_rounded_up(result.bound, result.needed.value(), result.most_earned.value())
+
   earnings = List.filled_by(problem.starts.size, start => points_earned(problem, weights, start))
   most_earned = largest(earnings)
   points = points_needed(problem, weights)
@@ -37,10 +39,13 @@ pub fn Argument.new(problem: Problem, weights: [Nat]) -> Argument {
   Argument { weights, earnings, most_earned, needed: points, bound }
 }
 
-// Divides and rounds up. If nobody earns a point, the count shows nothing, and the bound is 0.
+// If nobody earns a point, the count shows nothing, and the bound is 0.
+pub spec fn is_rounded_up(bound: Int, points: Int, each_earns: Int) -> Bool {
+  if each_earns == 0 { bound == 0 } else { (bound - 1) * each_earns < points <= bound * each_earns }
+}
+
 fn officers_for(points: Nat, each_earns: Nat) -> Int {
-  claim result == 0
-    or (each_earns.value() > 0 and (result - 1) * each_earns.value() < points.value())
+  claim is_rounded_up(result, points.value(), each_earns.value())
 
   division = points.div_rem(each_earns) else return 0
   whole = division.quotient.to_integer().to_int() else panic("a bound is at most the needs' sum")

@@ -77,3 +77,28 @@ test "solving goes on under new limits, and sees when they're impossible" {
   expect relaxation.solve(none, () => false) is :solved
   expect relaxation.total().mixed_number() == "1 1/2"
 }
+
+test "however the cases are split, the solver's evidence is accepted" (
+  seed: u64,
+  splits: List<(u8, u8)>,
+) {
+  problem = random_problem(seed, 8, 5, 1)
+  var relaxation = solved(problem)
+  bound = Argument(problem, relaxation.weights()).bound
+  var search = cases.Cases(problem, List.filled(problem.starts.size, 5), bound)
+  for (which, offset) in splits {
+    start = Int(which) % problem.starts.size
+    range = search.current()[start]
+    if range.low < range.high {
+      search.split(start, range.low + Int(offset) % (range.high - range.low))
+    }
+
+    relaxation.restrict(search.current())
+
+    // With no budget, a case is only ruled out by a row that can't be mended.
+    budget: Int? = if offset % 2 == 0 { none } else { search.lower_bound }
+    if relaxation.solve(budget, () => false) is :ruled_out(evidence) {
+      expect search.close(evidence)
+    }
+  }
+}

@@ -30,11 +30,7 @@ pub type Solution {
 
 pub type Verdict = minimum_by_counting | minimum_by_search | gap(Int)
 
-pub fn Solution.headcount(self) -> Int {
-  claim result == @roster.sum()
-
-  @roster.sum()
-}
+pub fn Solution.headcount(self) -> Int { @roster.sum() }
 
 pub fn Solution.verdict(self) -> Verdict {
   // Nobody can answer "the minimum" with a smaller roster, or save more officers than the gap.
