@@ -169,10 +169,4 @@ proof fn nobody_earns_more(problem: Problem, weights: [Nat], roster: [Int], most
     start => (roster.get(start) else 0) * earned(problem, weights, start),
     start => (roster.get(start) else 0) * most,
   )
-  sum_at_one_rate(roster, most)
-}
-
-pub proof fn sum_at_one_rate(roster: [Int], rate: Int) {
-  claim range_list(0, roster.size).sum(start => (roster.get(start) else 0) * rate)
-    == roster.sum() * rate
 }

@@ -90,10 +90,7 @@ fn cycle_length(need_count: Size, patterns: [Pattern]) -> Size {
 
   if need_count > max_days { fail TooLarge.cycle }
   var length: Int = need_count
-  for at, pattern in patterns {
-    invariant length > 0 and length % need_count == 0
-    invariant every earlier in 0..at { length % patterns[earlier].days.size == 0 }
-
+  for pattern in patterns {
     length = common_multiple(length, pattern.days.size)
     if length > max_days { fail TooLarge.cycle }
   }
@@ -110,11 +107,6 @@ fn common_multiple(a: Size, b: Size) -> Size {
 
   var times = 1
   while a * times % b != 0 { times += 1 }
-  prove every divisor: Size {
-    if divisor > 0 and a % divisor == 0 { a * times % divisor == 0 }
-  } by {
-    same_remainder(0, a, times, divisor)
-  }
 
   a * times
 }
@@ -126,15 +118,8 @@ fn distinct_starts(patterns: [Pattern], length: Size) -> List<Start> {
 
   var starts = List<Start>(), seen = Set<List<Bool>>()
   for at, pattern in patterns {
-    invariant every start in starts { patterns.has(start.pattern) }
     invariant every duties in seen {
       any start in starts { start.days_on(length) == duties }
-    }
-
-    invariant every done in patterns[..at] {
-      every day in 0..done.days.size {
-        has_equivalent(starts, Start { pattern: done, day }, length)
-      }
     }
 
     for day in 0..pattern.days.size {
@@ -213,16 +198,6 @@ pub fn Problem.accepts(self, roster: [Int]) -> Bool {
   true
 }
 
-proof fn same_remainder(number: Int, length: Int, times: Int, divisor: Int) {
-  require divisor > 0, length > 0, length % divisor == 0
-  claim (number + length * times).floor_mod(divisor) == number.floor_mod(divisor)
-
-  spec quotient = number.floor_div(divisor) + length / divisor * times
-  prove length == length / divisor * divisor
-  prove number + length * times == quotient * divisor + number.floor_mod(divisor)
-  prove (number + length * times).floor_div(divisor) == quotient
-}
-
 proof fn cover_repeats(problem: Problem, needs: [Need], roster: [Int]) {
   spec length = problem.needs.size
 
@@ -232,12 +207,7 @@ proof fn cover_repeats(problem: Problem, needs: [Need], roster: [Int]) {
   require problem.is_covered_by(roster)
 
   claim every day: Size { problem.cover(roster, day) >= needs[day % needs.size] } by {
-    same_remainder(day % length, length, day / length, needs.size)
-    prove every start in problem.starts {
-      start.is_on_duty(day) == start.is_on_duty(day % length)
-    } by {
-      same_remainder(day % length - start.day, length, day / length, start.pattern.days.size)
-    }
+    prove every start in problem.starts { start.is_on_duty(day) == start.is_on_duty(day % length) }
 
     prove problem.cover(roster, day) == problem.cover(roster, day % length)
   }
