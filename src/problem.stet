@@ -46,6 +46,11 @@ pub fn Problem.new(needs: [Need], patterns: [Pattern]) -> Problem {
     }
   }
 
+  // The cycle asks for no more than the planner did, either.
+  claim if succeeds {
+    every day, need in result.needs { need == needs[day % needs.size] }
+  }
+
   // Only the permitted patterns are used, and each of them can be started on any day.
   claim if succeeds { lists_starts_of(result.starts, patterns, result.needs.size) }
 
