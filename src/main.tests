@@ -7,6 +7,15 @@ fn refusal(message: Str) -> CommandResult {
   CommandResult { exit_code: 2, stderr: "cover: {message}\n" }
 }
 
+const post_office_report: Str = embed "../test/post-office.out"
+
+test "the README's example" with scenarios {
+  with_tool(() => {
+    expect run_command("-p 5on2off Mon=17 Tue=13 Wed=15 Thu=19 Fri=14 Sat=16 Sun=11")
+      == CommandResult { stdout: post_office_report }
+  })
+}
+
 test "the first line says how sure the headcount is" with scenarios {
   with_tool(() => {
     expect run_command("-p 5on2off 17 13 15 19 14 16 11").stdout
