@@ -1,6 +1,8 @@
 import random
 import ./examples { random_pattern }
+import ./model { fewest_officers }
 import ./search
+import ./skeptic { Findings, Question, rework }
 
 fn report_for(needs: [Text], patterns: [Text]) -> Text {
   request = Request.parse(needs, patterns)
@@ -48,66 +50,79 @@ test "when nobody is needed, there's nothing to count" {
   expect not report_for(["0"], ["X."]).contains("lower bound")
 }
 
-// The rows of a table, without its heading, as lists of words.
-fn rows_of(section: Str) -> List<List<Text>> {
-  section.lines()[1..].map(line => line.words().map(word => "{word}"))
+// Reworks the page for a search that's stopped after so many checks of the time, or never.
+fn reworked(question: Question, checks: Int?) -> Findings {
+  entries = List.filled_by(question.needs.size, day => {
+    need = question.needs[day]
+    if question.names.get(day) is some(name) { "{name}={need}" } else { "{need}" }
+  })
+
+  request = Request.parse(entries, question.patterns)
+  var asked = 0
+  solution = search.solve(request.problem(), () => {
+    asked += 1
+    checks is some(most) and asked > most
+  })
+
+  findings = rework(question, report(request, solution))
+  expect findings.headcount == solution.roster.sum() and findings.at_least == solution.lower_bound
+  findings
 }
 
-fn number(cell: Str) -> Int { cell.replace(",", "").to_int() else panic("not a number") }
-
-fn works(drawn: Str, first_day: Int, day: Int) -> Bool {
-  drawn[(day + drawn.size - first_day) % drawn.size] == 'X'
+fn random_question(edit rng: random.Rng, most_need: Int) -> Question {
+  needs = List.filled_by(rng.between(1, 7), _ => rng.between(0, most_need))
+  lengths = List.filled_by(rng.between(1, 2), _ => rng.between(1, 7))
+  patterns = lengths.map(length => picture(random_pattern(edit rng, length).days))
+  names = List.filled_by(if rng.chance(0.5) { needs.size } else { 0 }, day => "Day{day}")
+  Question { needs, patterns, names }
 }
 
 test "a skeptic can check the roster and the bound from the printed page alone" (seed: u64) {
   var rng = random.new(seed)
-  needs = List.filled_by(rng.between(1, 7), _ => rng.between(1, 9))
-  lengths = List.filled_by(rng.between(1, 2), _ => rng.between(1, 7))
-  patterns = lengths.map(length => picture(random_pattern(edit rng, length).days))
-  page = report_for(needs.map(need => "{need}"), patterns)
-  sections = page.split_text("\n\n").map(section => "{section}")
+  findings = reworked(random_question(edit rng, 9), none)
+  expect findings.at_least == findings.headcount
+}
 
-  // A short pattern's column has blank cells, so the starts are found under the heading's end.
-  lines = sections[2].lines()
-  var on_duty = List.filled(lines.size - 2, 0), headcount = 0
-  for at, drawn in patterns {
-    expect on_duty.size % drawn.size == 0 and on_duty.size % needs.size == 0
-    end = (lines[0].find_bytes("P{at + 1}") else panic("no column")) + 2
-    for first_day in 0..drawn.size {
-      count = number(lines[first_day + 1][end - 8..end].trim())
-      headcount += count
-      for day in 0..on_duty.size { on_duty[day] += count * Int(works(drawn, first_day, day)) }
-    }
+test "the page holds up wherever the search is stopped, with small needs or large" (seed: u64) {
+  var rng = random.new(seed)
+  most_need = if rng.chance(0.5) { 9 } else { 1_000_000_000 }
+  question = random_question(edit rng, most_need)
+
+  // The first walk takes 200 checks, and the equations and the branching come after it.
+  checks = if rng.chance(0.3) { rng.below(5) } else { rng.between(195, 230) }
+  _ = reworked(question, checks)
+}
+
+test "the minimum that the slow model finds is within what the page says" (seed: u64, checks: u8) {
+  var rng = random.new(seed)
+  needs = List.filled_by([1, 2, 3, 6][rng.below(4)], _ => rng.between(0, 2))
+  patterns = List.filled_by(rng.between(1, 2), _ => random_pattern(edit rng, 6).days)
+  findings =
+    reworked(Question { needs, patterns: patterns.map(days => picture(days)) }, Int(checks))
+  expect findings.at_least <= fewest_officers(needs, patterns, 6) <= findings.headcount
+}
+
+// The days fall into six rings of three that share no officer. Each ring takes 1 1/2 officers in
+// fractions and 2 in whole people, so the search has to raise the bound from 9 to 12.
+test "a gap shrinks as the search raises the bound, and the page claims no more than that" {
+  rings = Question { needs: [1], patterns: ["X.....X..........."] }
+  var stated = List<Int>(), checks = 0
+  while not stated.has(12) {
+    findings = reworked(rings, checks)
+    expect findings.headcount == 12 and findings.by_counting == 9
+    stated.push_unique(findings.at_least)
+    checks += checks / 2 + 1
   }
 
-  expect page.starts_with("{headcount} officer")
-  days = rows_of(sections[2])
-  for day, count in on_duty {
-    need = needs[day % needs.size]
-    expect count >= need
-    expect days[day].last_items(3).map(cell => number(cell)) == [count, need, count - need]
-  }
+  expect stated == [9, 10, 11, 12]
+}
 
-  weights = rows_of(sections[4])
-    .filter(row => row[0] != "Total")
-    .map(row => (number(row[0]) - 1, number(row[2])))
-  needed = weights.sum(((day, weight)) => weight * needs[day % needs.size])
-  var earnings = Map<(Text, Int), Int>()
-  for at, drawn in patterns {
-    for first_day in 0..drawn.size {
-      earned = weights.sum(((day, weight)) => weight * Int(works(drawn, first_day, day)))
-      earnings[("P{at + 1}", first_day + 1)] = earned
-    }
-  }
+test "a gap in the thousands is stated in full" {
+  findings = reworked(Question { needs: [900_000, 0, 700_000, 500_000], patterns: ["XX.X..."] }, 0)
+  expect findings.headcount - findings.at_least >= 1000
+}
 
-  for row in rows_of(sections[6]) {
-    expect earnings.get((row[0], number(row[1]))) == number(row[2])
-  }
-
-  most = earnings.values().max() else panic("no starts")
-  fewer = needed.ceil_div(most) - 1
-  expect sections[3].contains("at least {fewer + 1} officer")
-  expect sections[7].replace(",", "")
-    .contains("{fewer} x {most} = {fewer * most} of the {needed} needed")
-  expect page.contains("proved by counting") == (headcount == fewer + 1)
+test "each of several patterns has its own row and column, even if it repeats another" {
+  patterns: List<Text> = ["X.", ".X", "X.", "XX."]
+  expect reworked(Question { needs: [1000, 2], patterns }, none).headcount == 1001
 }
