@@ -15,7 +15,7 @@
 - A need is at most 1,000,000,000, so that every headcount fits in 64 bits.
 - A cycle is at most 100,000 days, and its days times the patterns' days at most 10,000,000. That takes about a gigabyte, and anything larger is refused with a message.
 - A pattern needs a day on duty. Each run on has to be followed by its days off, even `0off`, since a bare `5on` would mean working every day.
-- Needs are separated by spaces. A comma is refused, since `1,200` could be one day or two.
+- Needs are separated by spaces. A comma is refused, since `1,200` could be one day or two. A day's name may hold spaces, but no comma or `=`, so `Mon=17,Tue=13` is refused too.
 - If two starts work the same days, the officers go to the earlier pattern and day.
 - Of several rosters with the same headcount, the first that's found is printed, with no attempt to even out the spare cover. A run that finishes in time always prints the same one.
 - The time limit is looked at between steps, and a first roster is always made, so the largest problems overrun it by a few seconds.

@@ -23,11 +23,12 @@ pub fn Request.parse(needs: [Text], patterns: [Text]) -> Request {
   }
 }
 
-// Reads "17" or "Mon=17". A comma is refused, since "1,200" could be one day or two.
+// Reads "17" or "Mon=17". A comma is refused, since "1,200" could be one day or two. Nor can
+// a name hold a comma or an equals sign, or "Mon=17,Tue=13" would lose Monday's need.
 fn parse_day(text: Str) -> Day {
-  (before, after) = text.cut_last('=')
+  (before, after) = text.cut('=')
   number = (after else before).parse_digits(10)
-  if number is some(whole) and Need.of(whole) is some(need) {
+  if not before.has(',') and number is some(whole) and Need.of(whole) is some(need) {
     return Day { name: if after is none or before.is_blank() { none } else { before }, need }
   }
 

@@ -9,6 +9,12 @@ test "a need is a whole number in range" {
   expect Request.parse([text], ["X."]) fails Mistake { .. }
 }
 
+test "several needs in one argument are refused, and none is swallowed by a name" {
+  text = each("Mon=17,Tue=13", "17,Tue=13", "Mon=17 Tue=13", "Mon=17;Tue=13")
+  expect Request.parse([text], ["X."]) fails Mistake { .. }
+  expect Request.parse(["8 Jan=5"], ["X."]).label(0) == "1 8 Jan"
+}
+
 test "needs and patterns are both required" {
   expect Request.parse([], ["X."]) fails Mistake { .. }
   expect Request.parse(["1"], []) fails Mistake { .. }
