@@ -21,6 +21,7 @@ pub type Cases {
   claim @problem.is_covered_by(@roster)
   claim @problem.takes_at_least(@lower_bound)
   claim leaves_none_out(@problem, @lower_bound, @open)
+  claim every method { @lower_bound >= old @lower_bound }
 
 spec fn leaves_none_out(problem: Problem, headcount: Int, open: [List<Range>]) -> Bool {
   every roster: List<Int> {

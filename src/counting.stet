@@ -11,20 +11,26 @@ pub data Argument {
   bound: Int,  // needed / most_earned, rounded up
 }
 
+// Every figure that a reader will check follows from the weights and the problem.
+pub spec fn Argument.is_right_for(self, problem: Problem) -> Bool {
+  @weights.size == problem.needs.size
+    and @earnings.size == problem.starts.size
+    and @needed.value() == needed(problem, @weights)
+    and (every start, points in @earnings { points.value() == earned(problem, @weights, start) })
+    and is_largest(@most_earned, @earnings)
+    and is_rounded_up(@bound, @needed.value(), @most_earned.value())
+}
+
+pub spec fn is_largest(most: Nat, numbers: [Nat]) -> Bool {
+  (every number in numbers { number.value() <= most.value() })
+    and (most.value() == 0 or any number in numbers { number.value() == most.value() })
+}
+
 // Any weights make a true argument, and well-chosen ones make a strong one.
 pub fn Argument.new(problem: Problem, weights: [Nat]) -> Argument {
   require weights.size == problem.needs.size
   claim problem.takes_at_least(result.bound)
-
-  // The figures that a reader will check are the right ones.
-  claim result.weights == weights and result.needed.value() == needed(problem, weights)
-  claim result.earnings.size == problem.starts.size
-  claim every start, points in result.earnings {
-    points.value() == earned(problem, weights, start)
-      and points.value() <= result.most_earned.value()
-  }
-
-  claim is_rounded_up(result.bound, result.needed.value(), result.most_earned.value())
+  claim result.weights == weights and result.is_right_for(problem)
 
   earnings = List.filled_by(problem.starts.size, start => points_earned(problem, weights, start))
   most_earned = largest(earnings)
@@ -53,7 +59,7 @@ fn officers_for(points: Nat, each_earns: Nat) -> Int {
 }
 
 pub fn largest(numbers: [Nat]) -> Nat {
-  claim every number in numbers { number.value() <= result.value() }
+  claim is_largest(result, numbers)
 
   var most = Nat.zero()
   for number in numbers {

@@ -27,6 +27,8 @@ pub type Solution {
   claim @problem.is_covered_by(@roster)
   claim @problem.takes_at_least(@lower_bound)
   claim @problem.takes_at_least(@argument.bound)
+  claim @argument.is_right_for(@problem)
+  claim @argument.bound <= @lower_bound
 
 pub type Verdict = minimum_by_counting | minimum_by_search | gap(Int)
 

@@ -8,7 +8,7 @@ import ./problem { Problem }
 // finds some before it's stopped.
 pub fn simple_argument(problem: Problem, exact: [Nat], should_stop: fn() -> Bool) -> Argument {
   require exact.size == problem.needs.size
-  claim problem.takes_at_least(result.bound)
+  claim result.is_right_for(problem) and problem.takes_at_least(result.bound)
 
   plain = plain_argument(problem)
   rounded = rounded_argument(problem, lowest_terms(exact), should_stop)
@@ -17,7 +17,7 @@ pub fn simple_argument(problem: Problem, exact: [Nat], should_stop: fn() -> Bool
 
 // The better of the two arguments that need no solving.
 pub fn plain_argument(problem: Problem) -> Argument {
-  claim problem.takes_at_least(result.bound)
+  claim result.is_right_for(problem) and problem.takes_at_least(result.bound)
 
   one_day = Argument(problem, busiest_day(problem))
   all_days = Argument(problem, every_needed_day(problem))
@@ -30,7 +30,7 @@ fn is_preferred(argument: Argument, other: Argument) -> Bool {
 }
 
 fn rounded_argument(problem: Problem, weights: [Nat], should_stop: fn() -> Bool) -> Argument {
-  claim problem.takes_at_least(result.bound)
+  claim result.is_right_for(problem) and problem.takes_at_least(result.bound)
 
   exact = Argument(problem, weights)
   heaviest = largest(weights)
