@@ -7,6 +7,8 @@ import ./request { Request }
 import ./search { Solution }
 
 pub fn report(request: Request, solution: Solution) -> Text {
+  claim verdict_words(solution).is_prefix_of(result.bytes)
+
   var sections: List<Text> = [
     summary(solution),
     pattern_table(request, solution),
@@ -20,7 +22,30 @@ pub fn report(request: Request, solution: Solution) -> Text {
   sections.join("\n")
 }
 
+// The page's opening words. The Solution's own claims say that nothing below `lower_bound` covers.
+pub spec fn verdict_words(solution: Solution) -> [u8] {
+  (headcount, at_least) = (solution.roster.sum(), solution.lower_bound)
+  officer_words(headcount)
+    + if headcount > at_least {
+      ": the best found before time ran out.\nIt takes at least "
+        + decimal_with_commas(at_least)
+        + ", so a gap of "
+        + decimal_with_commas(headcount - at_least)
+        + " remains. "
+    } else if headcount > solution.argument.bound {
+      ": the minimum, proved by a finished search.\n"
+    } else {
+      ": the minimum, proved by counting.\n"
+    }
+}
+
+spec fn officer_words(count: Int) -> [u8] {
+  decimal_with_commas(count) + if count == 1 { " officer" } else { " officers" }
+}
+
 fn summary(solution: Solution) -> Text {
+  claim verdict_words(solution).is_prefix_of(result.bytes)
+
   headcount = officers(solution.headcount())
   verdict = match solution.verdict() {
     :minimum_by_counting => "{headcount}: the minimum, proved by counting.\n"
@@ -135,6 +160,11 @@ fn day_list(days: [Bool]) -> Text {
 }
 
 fn search_note(solution: Solution) -> Text {
+  claim result
+    == "A search in whole people went further, and ruled out every roster of up to "
+      + officer_words(solution.lower_bound - 1)
+      + ".\n"
+
   ruled_out = officers(solution.lower_bound - 1)
   "A search in whole people went further, and ruled out every roster of up to {ruled_out}.\n"
 }
@@ -159,7 +189,12 @@ fn pattern_positions(request: Request, starts: [Start]) -> List<Size> {
 
 fn pattern_name(at: Size) -> Text { "P{at + 1}" }
 fn points(number: Nat) -> Text { number.decimal().with_commas() }
-fn officers(count: Int) -> Text { count.with_noun("officer") }
+
+fn officers(count: Int) -> Text {
+  claim result == officer_words(count)
+
+  count.with_noun("officer")
+}
 
 // The first column has labels.
 fn table_of_numbers(rows: [List<Text>]) -> Text {
