@@ -2,9 +2,9 @@
 import big { Nat }
 import unicode
 import ./pattern { picture }
-import ./problem { Start }
 import ./request { Request }
 import ./search { Solution }
+import ./staffing { pattern_positions, starters }
 
 pub fn report(request: Request, solution: Solution) -> Text {
   claim verdict_words(solution).is_prefix_of(result.bytes)
@@ -61,7 +61,7 @@ fn summary(solution: Solution) -> Text {
 
 fn pattern_table(request: Request, solution: Solution) -> Text {
   var rows: List<List<Text>> = [["Pattern", "Officers", "Days (X is on duty)"]]
-  for at, counts in starters(request, solution) {
+  for at, counts in starters(request.patterns, solution) {
     rows.push([pattern_name(at), counts.sum().with_commas(), picture(request.patterns[at].days)])
   }
 
@@ -69,7 +69,7 @@ fn pattern_table(request: Request, solution: Solution) -> Text {
 }
 
 fn day_table(request: Request, solution: Solution) -> Text {
-  by_pattern = starters(request, solution)
+  by_pattern = starters(request.patterns, solution)
   var heading: List<Text> = ["Day"]
   for at in 0..by_pattern.size { heading.push("Start {pattern_name(at)}") }
   heading += ["On duty", "Need", "Spare"]
@@ -124,7 +124,7 @@ fn weight_table(request: Request, solution: Solution) -> Text {
 fn earnings_table(request: Request, solution: Solution) -> Text {
   argument = solution.argument
   var rows: List<List<Text>> = [["Pattern", "Start", "Points", "Weighted days worked"]]
-  positions = pattern_positions(request, solution.problem.starts)
+  positions = pattern_positions(request.patterns, solution.problem.starts)
   for at, start in solution.problem.starts {
     earns = List.filled_by(
       argument.weights.size,
@@ -167,24 +167,6 @@ fn search_note(solution: Solution) -> Text {
 
   ruled_out = officers(solution.lower_bound - 1)
   "A search in whole people went further, and ruled out every roster of up to {ruled_out}.\n"
-}
-
-// For each pattern, how many officers start it on each of its first days.
-fn starters(request: Request, solution: Solution) -> List<List<Int>> {
-  var counts = request.patterns.map(pattern => List.filled(pattern.days.size, 0))
-  positions = pattern_positions(request, solution.problem.starts)
-  for at, start in solution.problem.starts {
-    counts[positions[at]][start.day] += solution.roster[at]
-  }
-
-  counts
-}
-
-// For each start, the position of its pattern in the request.
-fn pattern_positions(request: Request, starts: [Start]) -> List<Size> {
-  var positions = Map<List<Bool>, Size>()
-  for at, pattern in request.patterns { _ = positions.get_or_insert(pattern.days, at) }
-  starts.map(start => positions.get(start.pattern.days) else panic("a pattern isn't permitted"))
 }
 
 fn pattern_name(at: Size) -> Text { "P{at + 1}" }

@@ -1,0 +1,123 @@
+// A roster in the planner's terms: for each permitted pattern, how many officers start it on each
+// of its days. This is what's printed, so it's what the planner will act on.
+import ./pattern { Pattern }
+import ./problem { Start }
+import ./search { Solution }
+
+// The officers on duty, worked out from just the patterns and the printed starts.
+pub spec fn staffed(patterns: [Pattern], counts: [List<Int>], day: Int) -> Int {
+  range_list(0, patterns.size).sum(at => staffed_by(patterns, counts, at, day))
+}
+
+spec fn staffed_by(patterns: [Pattern], counts: [List<Int>], at: Int, day: Int) -> Int {
+  if not (0 <= at < patterns.size and at < counts.size) { return 0 }
+  range_list(0, counts[at].size).sum(first => working(patterns[at], counts[at], first, day))
+}
+
+spec fn working(pattern: Pattern, counts: [Int], first: Int, day: Int) -> Int {
+  if pattern.days[(day - first).floor_mod(pattern.days.size)] {
+    counts.get(first) else 0
+  } else {
+    0
+  }
+}
+
+// There's a whole number of officers for each day of each pattern.
+pub spec fn is_laid_out_for(patterns: [Pattern], counts: [List<Int>]) -> Bool {
+  counts.size == patterns.size and every at, starting in counts {
+    starting.size == patterns[at].days.size and every count in starting { count >= 0 }
+  }
+}
+
+pub fn starters(patterns: [Pattern], solution: Solution) -> List<List<Int>> {
+  claim is_laid_out_for(patterns, result)
+  claim result.sum(starting => starting.sum()) == solution.roster.sum()
+  claim every day: Size {
+    staffed(patterns, result, day) == solution.problem.cover(solution.roster, day)
+  }
+
+  var counts = patterns.map(pattern => List.filled(pattern.days.size, 0))
+  positions = pattern_positions(patterns, solution.problem.starts)
+  for at, start in solution.problem.starts {
+    invariant is_laid_out_for(patterns, counts)
+    invariant counts.sum(starting => starting.sum()) == solution.roster[..at].sum()
+    invariant every day: Size {
+      staffed(patterns, counts, day)
+        == range_list(0, at).sum(done => if solution.problem.works(done, day) {
+          solution.roster.get(done) else 0
+        } else {
+          0
+        })
+    }
+
+    spec before = counts
+    counts[positions[at]][start.day] += solution.roster[at]
+    prove every day: Size {
+      staffed(patterns, counts, day)
+        == staffed(patterns, before, day)
+          + if start.is_on_duty(day) { solution.roster[at] } else { 0 }
+    } by {
+      one_count_changes(
+        patterns,
+        before,
+        counts,
+        positions[at],
+        start.day,
+        solution.roster[at],
+        day,
+      )
+    }
+  }
+
+  counts
+}
+
+// For each start, the position of its pattern.
+pub fn pattern_positions(patterns: [Pattern], starts: [Start]) -> List<Size> {
+  claim result.size == starts.size
+  claim every at, position in result {
+    position < patterns.size and patterns[position] == starts[at].pattern
+  }
+
+  var positions = Map<List<Bool>, Size>()
+  for at, pattern in patterns {
+    invariant every days, position in positions {
+      position < patterns.size and patterns[position].days == days
+    }
+
+    _ = positions.get_or_insert(pattern.days, at)
+  }
+
+  starts.map(start => positions.get(start.pattern.days) else panic("a pattern isn't permitted"))
+}
+
+proof fn one_count_changes(
+  patterns: [Pattern],
+  before: [List<Int>],
+  after: [List<Int>],
+  at: Int,
+  first: Int,
+  more: Int,
+  day: Int,
+) {
+  require before.size == patterns.size, after.size == patterns.size, 0 <= at < patterns.size
+  require 0 <= first < before[at].size
+  require every other in 0..patterns.size { other == at or after[other] == before[other] }
+  require after[at] == before[at].with_item_at(first, before[at][first] + more)
+  claim staffed(patterns, after, day)
+    == staffed(patterns, before, day)
+      + if patterns[at].days[(day - first).floor_mod(patterns[at].days.size)] { more } else { 0 }
+
+  sum_differs_at(
+    range_list(0, before[at].size),
+    first,
+    each => working(patterns[at], before[at], each, day),
+    each => working(patterns[at], after[at], each, day),
+  )
+  sum_differs_at(
+    range_list(0, patterns.size),
+    at,
+    each => staffed_by(patterns, before, each, day),
+    each => staffed_by(patterns, after, each, day),
+  )
+}
