@@ -57,5 +57,7 @@ fn parse_runs(text: Str) -> List<Bool> {
 }
 
 pub fn picture(days: [Bool]) -> Text {
+  claim result.bytes == days.map(is_on => if is_on { u8('X') } else { u8('.') })
+
   days.map(is_on => if is_on { "X" } else { "." }).join("")
 }

@@ -4,15 +4,15 @@ import unicode
 import ./pattern { picture }
 import ./request { Request }
 import ./search { Solution }
-import ./staffing { pattern_positions, starters }
+import ./staffing { pattern_positions, staffed, starters }
 
 pub fn report(request: Request, solution: Solution) -> Text {
   claim verdict_words(solution).is_prefix_of(result.bytes)
 
   var sections: List<Text> = [
     summary(solution),
-    pattern_table(request, solution),
-    day_table(request, solution),
+    unicode.format_table(pattern_rows(request, solution), [:left, :right, :left]),
+    table_of_numbers(day_rows(request, solution)),
   ]
   if solution.problem.needs.any(need => need > 0) {
     sections += counting_argument(request, solution)
@@ -59,16 +59,38 @@ fn summary(solution: Solution) -> Text {
   verdict + "If officers came in fractions, it would take {fraction.mixed_number()}.\n"
 }
 
-fn pattern_table(request: Request, solution: Solution) -> Text {
+fn pattern_rows(request: Request, solution: Solution) -> List<List<Text>> {
+  claim result.size == request.patterns.size + 1
+  claim every at, counts in starters(request.patterns, solution) {
+    result[at + 1] is [name, total, drawn]
+      and name == pattern_name(at)
+      and total == decimal_with_commas(counts.sum())
+      and drawn == picture(request.patterns[at].days)
+  }
+
   var rows: List<List<Text>> = [["Pattern", "Officers", "Days (X is on duty)"]]
   for at, counts in starters(request.patterns, solution) {
     rows.push([pattern_name(at), counts.sum().with_commas(), picture(request.patterns[at].days)])
   }
 
-  unicode.format_table(rows, [:left, :right, :left])
+  rows
 }
 
-fn day_table(request: Request, solution: Solution) -> Text {
+fn day_rows(request: Request, solution: Solution) -> List<List<Text>> {
+  spec printed = starters(request.patterns, solution)
+
+  claim result.size == solution.problem.needs.size + 2
+  claim every day, need in solution.problem.needs {
+    result[day + 1].size == printed.size + 4
+      and result[day + 1][0] == request.label(day)
+      and shows_starts(result[day + 1][1..printed.size + 1], printed, day)
+      and shows_cover(
+        result[day + 1][printed.size + 1..],
+        staffed(request.patterns, printed, day),
+        need,
+      )
+  }
+
   by_pattern = starters(request.patterns, solution)
   var heading: List<Text> = ["Day"]
   for at in 0..by_pattern.size { heading.push("Start {pattern_name(at)}") }
@@ -85,10 +107,29 @@ fn day_table(request: Request, solution: Solution) -> Text {
 
   totals = by_pattern.map(counts => counts.sum().with_commas())
   rows.push(["Total"] + totals + cover_cells(duty_days, solution.problem.needs.sum()))
-  table_of_numbers(rows)
+  rows
+}
+
+spec fn shows_starts(cells: [Text], by_pattern: [List<Int>], day: Int) -> Bool {
+  cells.size == by_pattern.size and every at, counts in by_pattern {
+    if counts.get(day) is some(count) {
+      cells[at] == decimal_with_commas(count)
+    } else {
+      cells[at] == ""
+    }
+  }
+}
+
+spec fn shows_cover(cells: [Text], on_duty: Int, need: Int) -> Bool {
+  cells.size == 3
+    and cells[0] == decimal_with_commas(on_duty)
+    and cells[1] == decimal_with_commas(need)
+    and cells[2] == decimal_with_commas(on_duty - need)
 }
 
 fn cover_cells(on_duty: Int, need: Int) -> List<Text> {
+  claim shows_cover(result, on_duty, need)
+
   [on_duty, need, on_duty - need].map(count => count.with_commas())
 }
 
