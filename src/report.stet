@@ -1,6 +1,7 @@
 // Words a solution for the planner.
 import big { Nat }
 import unicode
+import ./counting { Argument }
 import ./pattern { picture }
 import ./request { Request }
 import ./search { Solution }
@@ -134,6 +135,12 @@ fn cover_cells(on_duty: Int, need: Int) -> List<Text> {
 }
 
 fn counting_argument(request: Request, solution: Solution) -> List<Text> {
+  claim result is [opening, _, _, _, conclusion]
+    and (
+      "A lower bound to check by hand: at least " + officer_words(solution.argument.bound)
+    ).is_prefix_of(opening.bytes)
+    and conclusion == conclusion_words(solution.argument)
+
   argument = solution.argument
   (needed, most) = (points(argument.needed), points(argument.most_earned))
   fewer = argument.bound - 1
@@ -141,15 +148,46 @@ fn counting_argument(request: Request, solution: Solution) -> List<Text> {
   [
     "A lower bound to check by hand: at least {officers(argument.bound)}\n"
       + "An officer earns a day's weight in points by working it. Days not listed weigh 0.\n",
-    weight_table(request, solution),
+    table_of_numbers(weight_rows(request, solution)),
     "Whichever way an officer starts, their points come to at most {most}.\n"
       + repeats_note(request, solution),
-    earnings_table(request, solution),
+    unicode.format_table(earnings_rows(request, solution), [:left, :left, :right, :left]),
     "So {officers(fewer)} can earn at most {fewer.with_commas()} x {most} = {earned_by_fewer} of the {needed} needed.\n",
   ]
 }
 
-fn weight_table(request: Request, solution: Solution) -> Text {
+spec fn conclusion_words(argument: Argument) -> [u8] {
+  (fewer, most) = (argument.bound - 1, argument.most_earned.value())
+  "So "
+    + officer_words(fewer)
+    + " can earn at most "
+    + decimal_with_commas(fewer)
+    + " x "
+    + decimal_with_commas(most)
+    + " = "
+    + decimal_with_commas(fewer * most)
+    + " of the "
+    + decimal_with_commas(argument.needed.value())
+    + " needed.\n"
+}
+
+fn weight_rows(request: Request, solution: Solution) -> List<List<Text>> {
+  spec weights = solution.argument.weights
+  spec listed = range_list(0, weights.size).filter(day => weights[day].value() > 0)
+
+  // Each day that has a weight is listed once, and the total is the true one.
+  claim result.size == listed.size + 2
+  claim every at, day in listed {
+    result[at + 1] is [label, need, weight, product]
+      and label == request.label(day)
+      and need == decimal_with_commas(solution.problem.needs[day])
+      and weight == decimal_with_commas(weights[day].value())
+      and product == decimal_with_commas(weights[day].value() * solution.problem.needs[day])
+  }
+
+  claim result[result.size - 1] is [_, _, _, total]
+    and total == decimal_with_commas(counting.needed(solution.problem, weights))
+
   var rows: List<List<Text>> = [["Day", "Need", "Weight", "Points needed"]]
   for day, weight in solution.argument.weights {
     if weight.is_zero() { continue }
@@ -159,10 +197,19 @@ fn weight_table(request: Request, solution: Solution) -> Text {
   }
 
   rows.push(["Total", "", "", points(solution.argument.needed)])
-  table_of_numbers(rows)
+  rows
 }
 
-fn earnings_table(request: Request, solution: Solution) -> Text {
+fn earnings_rows(request: Request, solution: Solution) -> List<List<Text>> {
+  claim result.size == solution.problem.starts.size + 1
+  claim every at, start in solution.problem.starts {
+    result[at + 1] is [name, label, earned, _]
+      and name == pattern_name(pattern_positions(request.patterns, solution.problem.starts)[at])
+      and label == request.label(start.day)
+      and earned
+        == decimal_with_commas(counting.earned(solution.problem, solution.argument.weights, at))
+  }
+
   argument = solution.argument
   var rows: List<List<Text>> = [["Pattern", "Start", "Points", "Weighted days worked"]]
   positions = pattern_positions(request.patterns, solution.problem.starts)
@@ -175,7 +222,7 @@ fn earnings_table(request: Request, solution: Solution) -> Text {
     rows.push([name, request.label(start.day), points(argument.earnings[at]), day_list(earns)])
   }
 
-  unicode.format_table(rows, [:left, :left, :right, :left])
+  rows
 }
 
 fn repeats_note(request: Request, solution: Solution) -> Text {
@@ -211,7 +258,12 @@ fn search_note(solution: Solution) -> Text {
 }
 
 fn pattern_name(at: Size) -> Text { "P{at + 1}" }
-fn points(number: Nat) -> Text { number.decimal().with_commas() }
+
+fn points(number: Nat) -> Text {
+  claim result == decimal_with_commas(number.value())
+
+  number.decimal().with_commas()
+}
 
 fn officers(count: Int) -> Text {
   claim result == officer_words(count)
