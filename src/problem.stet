@@ -46,13 +46,7 @@ pub fn Problem.new(needs: [Need], patterns: [Pattern]) -> Problem {
     }
   }
 
-  // The cycle asks for no more than the planner did, either.
-  claim if succeeds {
-    every day, need in result.needs { need == needs[day % needs.size] }
-  }
-
-  // Only the permitted patterns are used, and each of them can be started on any day.
-  claim if succeeds { lists_starts_of(result.starts, patterns, result.needs.size) }
+  claim if succeeds { result.poses(needs, patterns) }
 
   length = cycle_length(needs.size, patterns)
   if patterns.sum(pattern => pattern.days.size) > max_table_size / length { fail TooLarge.table }
@@ -72,6 +66,17 @@ pub fn Problem.new(needs: [Need], patterns: [Pattern]) -> Problem {
   problem
 }
 
+// The cycle asks for just what the planner did, and ends where the needs and the patterns all do.
+// Only the permitted patterns are used, and each of them can be started on any day.
+pub spec fn Problem.poses(self, needs: [Need], patterns: [Pattern]) -> Bool {
+  needs.size > 0
+    and @needs.size > 0
+    and @needs.size % needs.size == 0
+    and (every day, need in @needs { need == needs[day % needs.size] })
+    and (every pattern in patterns { @needs.size % pattern.days.size == 0 })
+    and lists_starts_of(@starts, patterns, @needs.size)
+}
+
 pub spec fn lists_starts_of(starts: [Start], patterns: [Pattern], length: Int) -> Bool {
   (every start in starts { patterns.has(start.pattern) }) and every pattern in patterns {
     every day in 0..pattern.days.size { has_equivalent(starts, Start { pattern, day }, length) }
@@ -82,7 +87,7 @@ spec fn has_equivalent(starts: [Start], wanted: Start, length: Int) -> Bool {
   any start in starts { start.days_on(length) == wanted.days_on(length) }
 }
 
-spec fn Start.days_on(self, length: Int) -> [Bool] {
+pub spec fn Start.days_on(self, length: Int) -> [Bool] {
   range_list(0, length).map(day => @is_on_duty(day))
 }
 
@@ -203,7 +208,7 @@ pub fn Problem.accepts(self, roster: [Int]) -> Bool {
   true
 }
 
-proof fn cover_repeats(problem: Problem, needs: [Need], roster: [Int]) {
+pub proof fn cover_repeats(problem: Problem, needs: [Need], roster: [Int]) {
   spec length = problem.needs.size
 
   require needs.size > 0, length > 0, length % needs.size == 0

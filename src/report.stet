@@ -3,11 +3,14 @@ import big { Nat }
 import unicode
 import ./counting { Argument }
 import ./pattern { picture }
+import ./problem { Start }
 import ./request { Request }
 import ./search { Solution }
 import ./staffing { pattern_positions, staffed, starters }
+import ./team { is_enough, no_smaller_team }
 
 pub fn report(request: Request, solution: Solution) -> Text {
+  proved require solution.problem.poses(request.needs(), request.patterns)
   claim verdict_words(solution).is_prefix_of(result.bytes)
 
   var sections: List<Text> = [
@@ -21,6 +24,34 @@ pub fn report(request: Request, solution: Solution) -> Text {
 
   if solution.lower_bound > solution.argument.bound { sections.push(search_note(solution)) }
   sections.join("\n")
+}
+
+// The harms that must never come of trusting a page, in terms of what the planner entered. This
+// holds for every page, since `report` requires the same of its callers.
+pub proof fn page_does_no_harm(request: Request, solution: Solution) {
+  require solution.problem.poses(request.needs(), request.patterns)
+
+  // A planner who follows the starts on the page is never short, on any day to come.
+  claim every day: Size {
+    if starters(request.patterns, solution) returns printed {
+      staffed(request.patterns, printed, day) >= request.days[day % request.days.size].need
+    }
+  } by {
+    problem.cover_repeats(solution.problem, request.needs(), solution.roster)
+  }
+
+  // Nobody can answer the page with a team that's smaller than it says is possible.
+  claim every rivals: List<Start> {
+    if is_enough(rivals, request.needs(), request.patterns) { rivals.size >= solution.lower_bound }
+  } by {
+    no_smaller_team(
+      solution.problem,
+      request.needs(),
+      request.patterns,
+      solution.lower_bound,
+      rivals,
+    )
+  }
 }
 
 // The page's opening words. The Solution's own claims say that nothing below `lower_bound` covers.

@@ -41,7 +41,11 @@ fn parse_pattern(text: Str) -> Pattern {
   Pattern.parse(text) catch e { fail Mistake { message: "pattern \"{text}\": {e.message}" } }
 }
 
+pub spec fn Request.needs(self) -> [Need] { @days.map(day => day.need) }
+
 pub fn Request.problem(self) -> Problem {
+  claim if succeeds { result.poses(@needs(), @patterns) }
+
   Problem(@days.map(day => day.need), @patterns) catch e { fail Mistake { message: e.message } }
 }
 
