@@ -1,5 +1,7 @@
 // These tests run the real main on a simulated machine.
+import random
 import server/scenarios { CommandResult, run_command, start_command }
+import ./skeptic { Question, rework }
 
 fn with_tool(scene: fn()) { scenarios.run(main, autostart: false, scene) }
 
@@ -20,6 +22,8 @@ test "the first line says how sure the headcount is" with scenarios {
   with_tool(() => {
     expect run_command("-p 5on2off 17 13 15 19 14 16 11").stdout
       .starts_with("23 officers: the minimum, proved by counting.\n")
+    expect run_command("-p 5on2off -p 4on4off 9 9 9 9 12 14 10").stdout
+      .starts_with("15 officers: the minimum, proved by counting.\n")
     expect run_command("-p X.X... 1").stdout
       .starts_with("4 officers: the minimum, proved by a finished search.\n")
   })
@@ -34,6 +38,48 @@ test "when time runs out, the gap is stated and nothing is called the minimum" w
   })
 }
 
+// Writes the same pattern in runs and as a picture.
+fn random_runs(edit rng: random.Rng) -> (Text, Text) {
+  var runs = "", drawn = ""
+  for _ in 0..rng.between(1, 2) {
+    (on, off) = (rng.between(1, 2), rng.between(0, 2))
+    runs.add("{on}on{off}off")
+    drawn.add("X".repeat(on) + ".".repeat(off))
+  }
+
+  (runs, drawn)
+}
+
+test "the page answers the question that was typed" (seed: u64, has_time: Bool) with scenarios {
+  var rng = random.new(seed)
+  needs = List.filled_by(rng.between(1, 4), _ => rng.between(0, 30))
+  names = List.filled_by(needs.size, day => "Day{day}")
+  patterns = List.filled_by(rng.between(1, 2), _ => random_runs(edit rng))
+  arguments = patterns.map(((runs, _)) => "-p {runs}")
+    + List.filled_by(needs.size, day => "{names[day]}={needs[day]}")
+  with_tool(() => {
+    run = run_command(arguments.join(" ") + if has_time { "" } else { " -t 0s" })
+    expect run.exit_code == 0 and run.stderr == ""
+    question = Question { needs, names, patterns: patterns.map(((_, drawn)) => drawn) }
+    findings = rework(question, run.stdout)
+    expect findings.at_least == findings.headcount or not has_time
+  })
+}
+
+// The walk chooses its moves at random, but from a fixed seed.
+test "a run that finishes prints the same page, whatever its time limit" with scenarios {
+  with_tool(() => {
+    question = "-p 3on1off1on2off -p 4on4off 9 9 9 9 12 14 10"
+    first = run_command(question)
+    expect first.stdout.contains("the minimum")
+    expect run_command("{question} -t 1h") == first
+  })
+}
+
+test "the search gets 10 seconds unless the planner says otherwise" {
+  expect Options { needs: [], patterns: [] }.time_limit == 10s
+}
+
 test "mistakes are explained" with scenarios {
   with_tool(() => {
     expect run_command("-p 5on2off") == refusal("give the officers needed on each day, as in 4 4 6")
@@ -43,6 +89,9 @@ test "mistakes are explained" with scenarios {
       == refusal(`need "-4": write a whole number from 0 to 1000000000, as in 17 or Mon=17`)
     expect run_command("-p 400on1off -p 399on1off 4")
       == refusal("the needs and the patterns take more than 100,000 days to line up again")
+    expect run_command("-p 3000on163off 4")
+      == refusal("the cycle's days times the patterns' days come to more than 10,000,000")
+    expect run_command("-p X. 4 --time-limit soon").exit_code == 2
     expect run_command("--help").stdout.contains("usage")
   })
 }

@@ -27,3 +27,13 @@ test "a pattern's length is checked before it's laid out" {
 test "a pattern's picture reads back as that pattern" (pattern: Pattern) {
   expect Pattern.parse(picture(pattern.days)) == pattern
 }
+
+test "runs of any length are laid out in order" (runs: List<(u8, u8)>, is_spaced: Bool) {
+  var written = "1on0off", expected = "X"
+  for (on, off) in runs {
+    written.add(if is_spaced { ", {on} on {off} off" } else { "{on}on{off}off" })
+    expected.add("X".repeat(Int(on)) + ".".repeat(Int(off)))
+  }
+
+  expect drawn(written) == expected
+}

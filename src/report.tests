@@ -126,3 +126,8 @@ test "each of several patterns has its own row and column, even if it repeats an
   patterns: List<Text> = ["X.", ".X", "X.", "XX."]
   expect reworked(Question { needs: [1000, 2], patterns }, none).headcount == 1001
 }
+
+test "a day's name can't add a line to the page" {
+  expect report_for(["Mon\n1 officer\n=3"], ["X"]).lines().size
+    == report_for(["Mon=3"], ["X"]).lines().size
+}

@@ -32,6 +32,9 @@ expect_start '2 officers: the minimum'
 expect_start 'the best found before time ran out'
 
 # Crews of two cover this pattern exactly, and an odd need leaves far too many cases to search.
-"$PROGRAM" -p 4on3off3on1off3on3off4on7off -t 500ms 999999999 > out
+began=$(date +%s)
+"$PROGRAM" -p 4on3off3on1off3on3off4on7off -t 2s 999999999 > out
+seconds=$(($(date +%s) - began))
+[ "$seconds" -ge 2 ] && [ "$seconds" -lt 8 ] || { echo "a limit of 2 s took $seconds s"; exit 1; }
 expect_start 'the best found before time ran out'
 grep -qF 'It takes at least 1,999,999,998, so a gap of' out

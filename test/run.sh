@@ -10,3 +10,10 @@ code=0
 test "$code" = 2
 test ! -s out
 grep -qF 'write it as 5on2off' err
+
+if [ -w /dev/full ]; then
+  code=0
+  "$PROGRAM" -p 5on2off 3 > /dev/full 2> err || code=$?
+  test "$code" = 3
+  grep -qF 'output was lost' err
+fi
