@@ -10,12 +10,14 @@
 3. The counting argument is true: nobody can cover the needs with fewer officers than it says.
 4. A headcount is called the minimum only when no smaller one covers the needs.
 5. Otherwise the gap is stated, and the true minimum lies within it.
+6. The page shows the roster and the argument that were found, so these rules hold of what a planner reads.
 
 ## Other rules
 - A need is at most 1,000,000,000, so that every headcount fits in 64 bits.
 - A cycle is at most 100,000 days, and its days times the patterns' days at most 10,000,000. That takes about a gigabyte, and anything larger is refused with a message.
 - A pattern needs a day on duty. Each run on has to be followed by its days off, even `0off`, since a bare `5on` would mean working every day.
 - Needs are separated by spaces. A comma is refused, since `1,200` could be one day or two. A day's name may hold spaces, but no comma or `=`, so `Mon=17,Tue=13` is refused too.
+- A control character in a day's name is shown as U+FFFD, so that it can't break a table.
 - If two starts work the same days, the officers go to the earlier pattern and day.
 - Of several rosters with the same headcount, the first that's found is printed, with no attempt to even out the spare cover. A run that finishes in time always prints the same one.
 - The time limit is looked at between steps, and a first roster is always made, so the largest problems overrun it by a few seconds.

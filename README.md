@@ -65,17 +65,26 @@ In the last case, the next line states the gap that remains. All three exit with
 Most everyday problems, even with a year of needs, take well under a second. A few keep a gap of one, such as a flat need of 35 with `4on3off3on1off3on3off4on7off`, and patterns that run for months can keep a wider one.
 
 ## What's proved
-For any needs and patterns, once they've been read:
-- A roster that covers the cycle covers every day from then on, across the wrap.
-- Only the permitted patterns are used, and every way to start them is considered.
-- The counting argument's totals are right, and no roster with fewer officers than its bound covers the needs.
-- If the verdict is "the minimum", no smaller roster covers the needs. If it's a gap, no roster saves more officers than that.
+For any needs and patterns, once they've been read, and whenever the search is stopped:
+- **No day is short.** If officers start the patterns as the table of days says, every day from then on has its need, across the wrap. They're whole people, and add up to the headcount.
+- **The verdict is true.** The page opens with "the minimum" only if no smaller team covers the needs, whichever permitted patterns and first days its officers have. Otherwise it opens with a number that no team can go below, and the gap from there to the headcount. The note on the search rules out only headcounts below that number.
+- **The roster's figures are right:** each pattern's picture and officers, and each day's starts, officers on duty, need and spare cover.
+- **The counting argument is right.** No team is smaller than its bound. Its table of weights has every weighted day, with the right need, points and total. Each start's points are right, and so are the figures in the "So …" sentence.
 
-**Checked on every run:** a roster is only kept once it passes a check that whole officers cover every day. The check itself is proved. If a roster ever failed it, the command would stop and print none.
+The proofs say what's in a page if one is made, and not that one always is. For the tables, they stop at the text of each cell. For the page as a whole, they say only how it opens.
 
-**Only tested:** reading the arguments, printing the report, the answer in fractions, that the weights are the strongest possible, and that the search closes the gap if it has time. The tests compare small problems with a brute-force model, and rework the cover and the bound from the printed page.
+**Checked on every run:** a roster is only kept once it passes a check that whole officers cover every day, and a case is only ruled out once its counting argument passes a check. The checks themselves are proved. If either ever failed, the command would stop and print no roster.
+
+**Only tested:**
+- Reading the arguments, the size limits, the time limit and the exit codes.
+- Lining the cells up in columns, putting the sections together, and printing them.
+- The headings, the names of days and patterns, the total row of the table of days, the lists of weighted days worked, and the sentences above them.
+- The answer in fractions, that the weights are the strongest possible, and that the search closes the gap if it has time.
+
+The tests compare small problems with a brute-force model. src/skeptic.tests reworks the figures from the printed page alone, for searches that finish and for those that are stopped along the way.
 
 ## How it works
 - src/problem.stet lays out the cycle, and defines cover.
 - src/relaxation.stet solves it in exact fractions, which also gives each day a weight. src/weighting.stet shortens the weights, and src/counting.stet turns them into a bound.
 - src/search.stet branches toward whole people, with rosters from src/draft.stet and src/walk.stet. It can only rule a case out by showing a counting argument to src/cases.stet, which is proved to lose none.
+- src/staffing.stet groups the starts by pattern, and src/report.stet words the page. src/team.stet proves that a bound on the solver's rosters holds for any team.
