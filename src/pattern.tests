@@ -28,12 +28,19 @@ test "a pattern's picture reads back as that pattern" (pattern: Pattern) {
   expect Pattern.parse(picture(pattern.days)) == pattern
 }
 
-test "runs of any length are laid out in order" (runs: List<(u8, u8)>, is_spaced: Bool) {
+test "runs are laid out in order, up to the longest pattern" (
+  runs: List<(u8, u8)>,
+  is_spaced: Bool,
+) {
   var written = "1on0off", expected = "X"
   for (on, off) in runs {
     written.add(if is_spaced { ", {on} on {off} off" } else { "{on}on{off}off" })
     expected.add("X".repeat(Int(on)) + ".".repeat(Int(off)))
   }
 
-  expect drawn(written) == expected
+  if expected.size > 100_000 {
+    expect drawn(written) fails :too_long
+  } else {
+    expect drawn(written) == expected
+  }
 }
