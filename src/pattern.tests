@@ -28,10 +28,7 @@ test "a pattern's picture reads back as that pattern" (pattern: Pattern) {
   expect Pattern.parse(picture(pattern.days)) == pattern
 }
 
-test "runs are laid out in order, up to the longest pattern" (
-  runs: List<(u8, u8)>,
-  is_spaced: Bool,
-) {
+fn expect_runs(runs: [(u8, u8)], is_spaced: Bool) {
   var written = "1on0off", expected = "X"
   for (on, off) in runs {
     written.add(if is_spaced { ", {on} on {off} off" } else { "{on}on{off}off" })
@@ -43,4 +40,12 @@ test "runs are laid out in order, up to the longest pattern" (
   } else {
     expect drawn(written) == expected
   }
+}
+
+test "runs are laid out in order" (runs: List<(u8, u8)>, is_spaced: Bool) {
+  expect_runs(runs, is_spaced)
+}
+
+test "many short runs can add up to too long a pattern" {
+  expect_runs([(u8(133), u8(222))] + List.filled(219, (u8(233), u8(222))), false)
 }
