@@ -103,3 +103,10 @@ test "a reader that goes away ends the tool with 141" with scenarios {
     expect process.wait_for_exit(1m) == 141
   })
 }
+
+test "a week that's quoted as one argument isn't taken for one day" with scenarios {
+  with_tool(() => {
+    run = run_command(`-p 5on2off "17 13 15 19 14 16 Sun=11"`)
+    expect run.exit_code == 2 and run.stdout == ""
+  })
+}
