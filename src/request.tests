@@ -15,6 +15,24 @@ test "several needs in one argument are refused, and none is swallowed by a name
   expect Request.parse(["8 Jan=5"], ["X."]).label(0) == "1 8 Jan"
 }
 
+test "however several days are listed in one argument, they're never read as one" (
+  first: (Need, Bool),
+  others: List<(Need, Bool)>,
+  last: (Need, Bool),
+) {
+  entries = ([first] + others + [last]).map(((need, is_named)) => if is_named {
+    "Mon={need}"
+  } else {
+    "{need}"
+  })
+
+  for separator in [" ", "  ", "\t", "\n", "\r\n", "\u{a0}", ",", ", ", ";", "; ", "|", " | "] {
+    for margin in ["", separator] {
+      expect Request.parse([margin + entries.join(separator)], ["X."]) fails Mistake { .. }
+    }
+  }
+}
+
 test "needs and patterns are both required" {
   expect Request.parse([], ["X."]) fails Mistake { .. }
   expect Request.parse(["1"], []) fails Mistake { .. }
