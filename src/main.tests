@@ -106,7 +106,9 @@ test "a reader that goes away ends the tool with 141" with scenarios {
 
 test "a week that's quoted as one argument isn't taken for one day" with scenarios {
   with_tool(() => {
-    run = run_command(`-p 5on2off "17 13 15 19 14 16 Sun=11"`)
-    expect run.exit_code == 2 and run.stdout == ""
+    expect run_command(`-p 5on2off "17 13 15 19 14 16 Sun=11"`) == refusal(
+      `need "17 13 15 19 14 16 Sun=11" could be several days: give each its own argument, `
+        + "or write the name as in Jan 8 or 8-Jan"
+    )
   })
 }

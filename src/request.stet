@@ -1,4 +1,5 @@
 // What the planner entered, in the planner's own terms.
+import unicode
 import ./pattern { Pattern }
 import ./problem { Need, Problem, max_need }
 
@@ -23,18 +24,32 @@ pub fn Request.parse(needs: [Text], patterns: [Text]) -> Request {
   }
 }
 
-// Reads "17" or "Mon=17". A comma is refused, since "1,200" could be one day or two. Nor can
-// a name hold a comma or an equals sign, or "Mon=17,Tue=13" would lose Monday's need.
+// Reads "17" or "Mon=17". A comma is refused, since "1,200" could be one day or two.
 fn parse_day(text: Str) -> Day {
   (before, after) = text.cut('=')
   number = (after else before).parse_digits(10)
-  if not before.has(',') and number is some(whole) and Need.of(whole) is some(need) {
+  if number is some(whole) and Need.of(whole) is some(need) {
+    if could_list_days(text) {
+      fail Mistake {
+        message: "need \"{text}\" could be several days: give each its own argument, "
+          + "or write the name as in Jan 8 or 8-Jan",
+      }
+    }
+
     return Day { name: if after is none or before.is_blank() { none } else { before }, need }
   }
 
   fail Mistake {
     message: "need \"{text}\": write a whole number from 0 to {max_need}, as in 17 or Mon=17",
   }
+}
+
+const list_marks = ascii_set(",;|")
+
+// Reading "17 Tue=13" or "17,Tue=13" as one day with a name would lose the day that needs 17.
+fn could_list_days(text: Str) -> Bool {
+  if text.find_in(list_marks) is not none { return true }
+  unicode.words(text) is [first, _, ..] and first.bytes.all(byte => byte.is_digit())
 }
 
 fn parse_pattern(text: Str) -> Pattern {

@@ -12,7 +12,12 @@ test "a need is a whole number in range" {
 test "several needs in one argument are refused, and none is swallowed by a name" {
   text = each("Mon=17,Tue=13", "17,Tue=13", "Mon=17 Tue=13", "Mon=17;Tue=13")
   expect Request.parse([text], ["X."]) fails Mistake { .. }
-  expect Request.parse(["8 Jan=5"], ["X."]).label(0) == "1 8 Jan"
+}
+
+test "a name may hold spaces and numbers, unless it starts like a list of needs" {
+  name = each("Jan 8", "8-Jan", "8th Jan", "Fri 8 Jan", "8", "8/1", "2027-01-08", "Week 2 Mon")
+  expect Request.parse(["{name}=5"], ["X."]).days == [Day { name, need: 5 }]
+  expect Request.parse(["8 Jan=5"], ["X."]) fails Mistake { .. }
 }
 
 test "however several days are listed in one argument, they're never read as one" (
