@@ -12,6 +12,10 @@ test "a pattern that's unclear is refused" {
   ) fails :unreadable
 }
 
+test "days off that are left blank aren't dropped" {
+  expect drawn(each("XXXXX  ", "XX  XXX  XX   ")) fails _
+}
+
 test "a pattern has to have a day on duty" {
   expect drawn(each("", "...", "0on7off", "0on0off")) fails :never_on_duty
 }
