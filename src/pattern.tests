@@ -32,6 +32,18 @@ test "a pattern's picture reads back as that pattern" (pattern: Pattern) {
   expect Pattern.parse(picture(pattern.days)) == pattern
 }
 
+test "whatever mark is drawn for a day off, the picture is read as drawn or refused" (
+  pattern: Pattern,
+) {
+  for code in 0..128 {
+    mark = Char(u8(code))
+    if mark is 'X' | 'x' { continue }
+    written = pattern.days.map(is_on => if is_on { "X" } else { "{mark}" }).join("")
+    parsed = Pattern.parse(written) catch _ { continue }
+    expect parsed == pattern
+  }
+}
+
 fn expect_runs(runs: [(u8, u8)], is_spaced: Bool) {
   var written = "1on0off", expected = "X"
   for (on, off) in runs {
