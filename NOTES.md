@@ -16,6 +16,7 @@
 - A need is at most 1,000,000,000, so that every headcount fits in 64 bits.
 - A cycle is at most 100,000 days, and its days times the patterns' days at most 10,000,000. That takes about a gigabyte, and anything larger is refused with a message.
 - A pattern needs a day on duty. Each run on has to be followed by its days off, even `0off`, since a bare `5on` would mean working every day.
+- Spaces in a picture only group its days, as in `"XXXXX.. XXXX..."`. A picture with spaces and no dots is refused, since they may have been meant as days off.
 - Needs are separated by spaces. A comma is refused, since `1,200` could be one day or two.
 - A day's name can't look like a list of needs. So it has no `,`, `;`, `|` or `=`, and doesn't begin with a number and a space: `"8 Jan=5"` is refused, while `"Jan 8=5"` and `8-Jan=5` are fine.
 - A control character in a day's name is shown as U+FFFD, so that it can't break a table.

@@ -9,6 +9,7 @@ pub data Pattern { days: List<Bool> } where 1 <= days.size <= max_days and days.
 
 pub table PatternError | message: Str {
   unreadable           | "write it as 5on2off, or as XXXXX.. with an X for each day on"
+  blank_days           | "a space isn't a day, so write a dot for each day off, as in XXXXX.."
   never_on_duty        | "it has no day on duty"
   too_long             | "it's longer than 100,000 days"
 }
@@ -35,6 +36,8 @@ fn parse_picture(text: Str) -> List<Bool> {
     }
   }
 
+  // Spaces only group the days, but with no dots they may have been meant as the days off.
+  if text.has(' ') and not text.has('.') { fail PatternError.blank_days }
   days
 }
 

@@ -13,7 +13,7 @@ test "a pattern that's unclear is refused" {
 }
 
 test "days off that are left blank aren't dropped" {
-  expect drawn(each("XXXXX  ", "XX  XXX  XX   ")) fails _
+  expect drawn(each("XXXXX  ", "XX  XXX  XX   ")) fails :blank_days
 }
 
 test "a pattern has to have a day on duty" {
