@@ -80,3 +80,9 @@ test "the first roster is improved even if the equations are never solved" {
   expect solution.in_fractions is none
   expect solution.headcount() < stopped_after(problem, 0).headcount()
 }
+
+test "the weights can be checked by hand even if time runs out in the equations" {
+  solution = stopped_after(random_problem(1, 60, 30, 1), steps_per_turn + 60)
+  expect solution.in_fractions is none
+  expect solution.argument.most_earned.decimal().size <= 4
+}
