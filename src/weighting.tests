@@ -1,4 +1,5 @@
-import ./examples { nats, post_office, problem_of }
+import ./examples { nats, post_office, problem_of, random_problem }
+import ./relaxation { Relaxation }
 
 test "long weights are rounded to short ones that prove as much" {
   exact = nats([100_003, 2, 99_998, 100_001, 0, 100_000, 7])
@@ -19,4 +20,32 @@ test "simpler weights never weaken the bound" (weights: [u64; 7], is_stopped: Bo
   exact = nats(weights)
   expect simple_argument(post_office(), exact, () => is_stopped).bound
     >= Argument(post_office(), exact).bound
+}
+
+// Rounding moves each weight by half a point at most. Once the heaviest weight is this large,
+// that's too little to use up the margin by which one officer fewer falls short.
+fn heaviest_that_suffices(problem: Problem, exact: Argument) -> Nat {
+  earned_by_fewer = exact.most_earned.mul(Nat.from_u64(u64(exact.bound - 1)))
+  margin = exact.needed.checked_sub(earned_by_fewer) else panic("fewer officers fall short")
+  drift = Nat.from_u64(u64(problem.needs.sum() + exact.bound * problem.needs.size))
+  division = largest(exact.weights).mul(drift).div_rem(margin) else panic("there's a margin")
+  division.quotient.add(Nat.from_u64(1))
+}
+
+test "however little time is left, the weights have at most one digit more than is sure to do" (
+  seed: u64,
+  checks: u8,
+) {
+  problem = random_problem(seed, 70, 30, 1)
+  var relaxation = Relaxation(problem), asked = 0
+  _ = relaxation.solve(none, () => false)
+  exact = Argument(problem, relaxation.weights())
+  argument = simple_argument(problem, exact.weights, () => {
+    asked += 1
+    asked > Int(checks)
+  })
+
+  expect argument.bound >= exact.bound
+  expect largest(argument.weights).decimal().size
+    <= heaviest_that_suffices(problem, exact).decimal().size + 1
 }
