@@ -22,4 +22,4 @@
 - A control character in a day's name is shown as U+FFFD, so that it can't break a table.
 - If two starts work the same days, the officers go to the earlier pattern and day.
 - Of several rosters with the same headcount, the first that's found is printed, with no attempt to even out the spare cover. A run that finishes in time always prints the same one.
-- The time limit is looked at between steps, and a first roster is always made, so the largest problems overrun it by a few seconds.
+- The time limit is looked at between steps, and a first roster is always made and the weights always shortened, so the largest problems overrun it by a few seconds.

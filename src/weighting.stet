@@ -4,8 +4,8 @@ import big { Nat }
 import ./counting { Argument, largest }
 import ./problem { Problem }
 
-// Returns an argument that's at least as strong as the one from `exact`, with small weights if it
-// finds some before it's stopped.
+// Returns an argument that's at least as strong as the one from `exact`, with small weights.
+// Being stopped only makes it hurry, since weights that nobody can check would be no use.
 pub fn simple_argument(problem: Problem, exact: [Nat], should_stop: fn() -> Bool) -> Argument {
   require exact.size == problem.needs.size
   claim result.is_right_for(problem) and problem.takes_at_least(result.bound)
@@ -35,12 +35,17 @@ fn rounded_argument(problem: Problem, weights: [Nat], should_stop: fn() -> Bool)
   exact = Argument(problem, weights)
   heaviest = largest(weights)
   var top = Nat.from_u64(1)
-  while top.compare(heaviest) < 0 and not should_stop() {
+  while top.compare(heaviest) < 0 {
     rounded = Argument(problem, weights.map(weight => nearest_quotient(weight.mul(top), heaviest)))
     if rounded.bound >= exact.bound { return rounded }
 
-    // Every scale is tried up to 32, and after that they grow by a 32nd.
-    top = top.add(top.shr(5)).add(Nat.from_u64(1))
+    // Every scale is tried up to 32, and after that they grow by a 32nd. In a hurry, there's just
+    // one try for each digit.
+    top = if should_stop() {
+      top.mul(Nat.from_u64(10))
+    } else {
+      top.add(top.shr(5)).add(Nat.from_u64(1))
+    }
   }
 
   exact
