@@ -131,3 +131,10 @@ test "a day's name can't add a line to the page" {
   expect report_for(["Mon\n1 officer\n=3"], ["X"]).lines().size
     == report_for(["Mon=3"], ["X"]).lines().size
 }
+
+test "the answer in fractions has commas, like the headcount above it" {
+  expect report_for(["1001"], ["5on2off"]).lines()[..2] == [
+    "1,402 officers: the minimum, proved by counting.",
+    "If officers came in fractions, it would take 1,401 2/5.",
+  ]
+}
