@@ -13,9 +13,10 @@ pub fn Fraction.mixed_number(self) -> Text {
   common = @numerator.magnitude.gcd(@denominator.magnitude).to_integer()
   denominator = divide(@denominator, common).quotient
   parts = divide(divide(@numerator, common).quotient, denominator)
-  if parts.remainder.is_zero() { return "{parts.quotient}" }
-  rest = "{parts.remainder}/{denominator}"
-  if parts.quotient.is_zero() { rest } else { "{parts.quotient} {rest}" }
+  whole = parts.quotient.decimal().with_commas()
+  if parts.remainder.is_zero() { return whole }
+  rest = "{parts.remainder.decimal().with_commas()}/{denominator.decimal().with_commas()}"
+  if parts.quotient.is_zero() { rest } else { "{whole} {rest}" }
 }
 
 fn divide(number: Integer, divisor: Integer) -> big.Division {
