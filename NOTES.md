@@ -1,8 +1,11 @@
 # Notes
 
 ## Open questions about the spec
-- **What if a pattern isn't as long as the list of needs,** as with four on and four off against a week? Both repeat, and the cycle that's covered runs until they line up again, here 56 days.
+- **What if a pattern isn't as long as the list of needs,** as with four on and four off against a week? Both repeat, and the cycle that's covered runs until they line up again, here 56 days. Days' names play no part, so a list that isn't whole weeks drifts against a weekly pattern, and the headcount rises with no warning. With `5on2off` and needs of 20, but 40 on Saturdays, 364 days take 40 officers and 365 take 56. Should a month, a year or Monday to Friday be covered just once instead, or bring a warning?
 - **May patterns be mixed?** Yes. Each officer keeps to one permitted pattern for good, and counts as one head however many days it works.
+- **Does a comma join runs or separate patterns?** It joins them, so `-p 5on2off,4on3off` is one pattern of 14 days, as the page's picture shows. A planner who meant two may be told of more officers than it takes. The alternative is to refuse the comma.
+- **May a day be named "8 Jan"?** No, since `"8 Jan=5"` can't be told from the two days of `"8 Sat=5"`, and losing a day leaves it short.
+- **Is a gap that stays open good enough for the hard cases in README.md?** The spec allows it, and it's stated. Closing it would take a stronger search, such as one that reasons about odd and even headcounts.
 
 ## Rules that must always hold
 1. No day is ever short of officers, counting the duties that wrap around the end of the cycle.

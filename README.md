@@ -47,9 +47,9 @@ That prints:
     So 22 officers can earn at most 22 x 3 = 66 of the 67 needed.
 
 ## Using it
-- **Needs** are whole numbers, one for each day, with or without a name: `17` or `Mon=17`.
+- **Needs** are whole numbers, one argument for each day, with or without a name: `17` or `Mon=17`.
 - **A pattern** is runs of days, as in `5on2off` or `"2 on 2 off, 3 on 2 off, 2 on 3 off"`, or a picture, as in `XXXXX..`. Repeat `-p` to permit several.
-- **Needs and patterns repeat** until they line up, so four on and four off against a week makes a cycle of 56 days. An officer who starts late in the cycle is also on duty at its beginning, from the round before.
+- **Needs and patterns repeat** until they line up, so four on and four off against a week makes a cycle of 56 days. With a weekly pattern, give whole weeks, with 0 for a day that needs nobody: 365 needs would each fall on every weekday in turn. An officer who starts late in the cycle is also on duty at its beginning, from the round before.
 - **The search stops** after 10 seconds, or after `--time-limit`.
 
 The first line says how sure the headcount is.
@@ -62,7 +62,7 @@ The first line says how sure the headcount is.
 
 In the last case, the next line states the gap that remains. All three exit with 0. A mistake in the arguments exits with 2, and lost output with 3.
 
-Most everyday problems, even with a year of needs, take well under a second. A few keep a gap of one, such as a flat need of 35 with `4on3off3on1off3on3off4on7off`, and patterns that run for months can keep a wider one.
+Most everyday problems, even with a year of needs, take well under a second. A few keep a gap of one, such as a flat, odd need from about 21 up with `4on3off3on1off3on3off4on7off`. Patterns that run for months can keep a gap of a tenth of the headcount or more.
 
 ## What's proved
 For any needs and patterns, once they've been read, and whenever the search is stopped:
@@ -79,7 +79,8 @@ The proofs say what's in a page if one is made, and not that one always is. For 
 - Reading the arguments, the size limits, the time limit and the exit codes.
 - Lining the cells up in columns, putting the sections together, and printing them.
 - The headings, the names of days and patterns, the total row of the table of days, the lists of weighted days worked, and the sentences above them.
-- The answer in fractions, that the weights are the strongest possible, and that the search closes the gap if it has time.
+- The answer in fractions, that the weights are short, and that they're the strongest possible once the equations are solved.
+- That the search closes the gap if it has time. The proofs would allow any roster that covers, with a bound of 0 and all the rest called a gap.
 
 The tests compare small problems with a brute-force model. src/skeptic.tests reworks the figures from the printed page alone, for searches that finish and for those that are stopped along the way.
 
