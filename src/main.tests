@@ -10,6 +10,10 @@ fn refusal(message: Str) -> CommandResult {
 }
 
 const post_office_report: Str = embed "../test/post-office.out"
+const desk_report: Str = embed "../test/weekday-desk.out"
+const three_needs_report: Str = embed "../test/three-needs.out"
+const four_needs_report: Str = embed "../test/four-needs.out"
+const whole_week_report: Str = embed "../test/whole-week.out"
 
 test "the README's example" with scenarios {
   with_tool(() => {
@@ -110,5 +114,20 @@ test "a week that's quoted as one argument isn't taken for one day" with scenari
       `need "17 13 15 19 14 16 Sun=11" could be several days: give each its own argument, `
         + "or write the name as in Jan 8 or 8-Jan"
     )
+  })
+}
+
+test "needs that drift bring a warning, with or without the line about fractions" with scenarios {
+  with_tool(() => {
+    expect run_command("-p 5on2off Mon=10 Tue=10 Wed=10 Thu=10 Fri=10")
+      == CommandResult { stdout: desk_report }
+    expect run_command("-p 1on1off -t 0s 1 0 0") == CommandResult { stdout: three_needs_report }
+  })
+}
+
+test "needs that fill the cycle, or are whole weeks, bring no warning" with scenarios {
+  with_tool(() => {
+    expect run_command("-p 2on2off 1 2 2 1") == CommandResult { stdout: four_needs_report }
+    expect run_command("-p 1on1off 3 3 3 3 3 0 0") == CommandResult { stdout: whole_week_report }
   })
 }
