@@ -13,6 +13,11 @@ pub fn report(request: Request, solution: Solution) -> Text {
   proved require solution.problem.poses(request.needs(), request.patterns)
   claim verdict_words(solution).is_prefix_of(result.bytes)
 
+  // The opening paragraph is the summary and any warning that's due, and then comes a blank line.
+  claim (
+    summary(solution).bytes + warning_words(request.days.size, solution.problem.needs.size) + "\n"
+  ).is_prefix_of(result.bytes)
+
   var sections: List<Text> = [
     summary(solution),
     unicode.format_table(pattern_rows(request, solution), [:left, :right, :left]),
@@ -38,6 +43,13 @@ pub proof fn page_does_no_harm(request: Request, solution: Solution) {
     }
   } by {
     problem.cover_repeats(solution.problem, request.needs(), solution.roster)
+  }
+
+  // Unless there's a warning, no need is moved to another weekday, or else every day is the same.
+  claim if warning_words(request.days.size, solution.problem.needs.size).size == 0 {
+    every day in 0..solution.problem.needs.size {
+      request.days.size == 1 or (day % request.days.size) % 7 == day % 7
+    }
   }
 
   // Nobody can answer the page with a team that's smaller than it says is possible.
@@ -69,6 +81,15 @@ pub spec fn verdict_words(solution: Solution) -> [u8] {
     } else {
       ": the minimum, proved by counting.\n"
     }
+}
+
+pub spec fn warning_words(need_count: Int, cycle: Int) -> [u8] {
+  if need_count <= 1 or need_count % 7 == 0 or cycle <= need_count { return [] }
+  "Warning: the "
+    + decimal_with_commas(need_count)
+    + " needs aren't whole weeks, and repeat end to end over a cycle of "
+    + decimal_with_commas(cycle)
+    + " days. If that isn't meant, give whole weeks, with 0 for a day that needs nobody.\n"
 }
 
 spec fn officer_words(count: Int) -> [u8] {

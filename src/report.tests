@@ -138,3 +138,14 @@ test "the answer in fractions has commas, like the headcount above it" {
     "If officers came in fractions, it would take 1,401 2/5.",
   ]
 }
+
+test "the skeptic finds the warning just where it's due, even if nobody is needed" {
+  needs = List.filled(each(1..=15), each(0, 1))
+  _ = reworked(Question { needs, patterns: ["X" + ".".repeat(each(0..7))] }, 0)
+}
+
+test "both numbers in the warning have commas" {
+  expect report_for(List.filled(1003, "0"), ["X."]).contains(
+    "\nWarning: the 1,003 needs aren't whole weeks, and repeat end to end over a cycle of 2,006 days."
+  )
+}

@@ -18,7 +18,7 @@ pub fn rework(question: Question, page: Str) -> Findings {
   cycle = sections[2].lines().size - 2
   by_counting = if is_anyone_needed { rework_count(question, cycle, sections[3..8]) } else { 0 }
   headcount = starting.sum(counts => counts.sum())
-  at_least = read_verdict(sections[0], headcount, by_counting)
+  at_least = read_verdict(before_warning(question, cycle, sections[0]), headcount, by_counting)
 
   // The search is credited with just what the verdict rests on.
   var notes = List<Text>()
@@ -32,6 +32,16 @@ pub fn rework(question: Question, page: Str) -> Findings {
   expect sections[if is_anyone_needed { 8 } else { 3 }..] == notes
   expect page.contains("minimum") == (at_least == headcount)
   Findings { headcount, at_least, by_counting }
+}
+
+// Checks that the opening ends with the warning if that's due, and returns the other lines.
+fn before_warning(question: Question, cycle: Int, section: Str) -> Text {
+  count = question.needs.size
+  if count == 1 or count % 7 == 0 or cycle == count { return section }
+  (rest, last) = section.cut_last('\n')
+  expect last
+    == "Warning: the {count.with_commas()} needs aren't whole weeks, and repeat end to end over a cycle of {cycle.with_commas()} days. If that isn't meant, give whole weeks, with 0 for a day that needs nobody."
+  rest
 }
 
 // Returns the fewest officers that the page says it takes.
@@ -87,8 +97,8 @@ fn expect_patterns(question: Question, starting: [List<Int>], section: Str) {
 
 fn expect_cover(question: Question, starting: [List<Int>], section: Str) {
   cycle = section.lines().size - 2
-  expect cycle % question.needs.size == 0
-  expect question.patterns.all(drawn => cycle % drawn.size == 0)
+  expect question.lines_up_after(cycle)
+  for fewer in 1..cycle { expect not question.lines_up_after(fewer) }
 
   headings = List.filled_by(starting.size, at => "Start P{at + 1}")
   var expected: List<Text> = ["Day {headings.join(" ")} On duty Need Spare"]
@@ -186,6 +196,10 @@ fn in_runs(days: [Int]) -> Text {
   }
 
   if text.is_empty() { "none" } else { text }
+}
+
+fn Question.lines_up_after(self, days: Int) -> Bool {
+  days % @needs.size == 0 and @patterns.all(drawn => days % drawn.size == 0)
 }
 
 fn Question.need_on(self, day: Int) -> Int { @needs[day % @needs.size] }
