@@ -1,7 +1,6 @@
 # Notes
 
 ## Open questions about the spec
-- **What if a pattern isn't as long as the list of needs,** as with four on and four off against a week? Both repeat, and the cycle that's covered runs until they line up again, here 56 days. Days' names play no part, so a list that isn't whole weeks drifts against a weekly pattern, and the headcount rises with no warning. With `5on2off` and needs of 20, but 40 on Saturdays, 364 days take 40 officers and 365 take 56. Should a month, a year or Monday to Friday be covered just once instead, or bring a warning?
 - **May patterns be mixed?** Yes. Each officer keeps to one permitted pattern for good, and counts as one head however many days it works.
 - **Does a comma join runs or separate patterns?** It joins them, so `-p 5on2off,4on3off` is one pattern of 14 days, as the page's picture shows. A planner who meant two may be told of more officers than it takes. The alternative is to refuse the comma.
 - **May a day be named "8 Jan"?** No, since `"8 Jan=5"` can't be told from the two days of `"8 Sat=5"`, and losing a day leaves it short.
@@ -14,6 +13,7 @@
 4. A headcount is called the minimum only when no smaller one covers the needs.
 5. Otherwise the gap is stated, and the true minimum lies within it.
 6. The page shows the roster and the argument that were found, so these rules hold of what a planner reads.
+7. A page warns that the needs drift exactly when there's more than one, their number isn't a multiple of 7, and the cycle is longer than their list. The warning has the right number of needs and of days.
 
 ## Other rules
 - A need is at most 1,000,000,000, so that every headcount fits in 64 bits.

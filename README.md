@@ -49,7 +49,8 @@ That prints:
 ## Using it
 - **Needs** are whole numbers, one argument for each day, with or without a name: `17` or `Mon=17`.
 - **A pattern** is runs of days, as in `5on2off` or `"2 on 2 off, 3 on 2 off, 2 on 3 off"`, or a picture, as in `XXXXX..`. Repeat `-p` to permit several.
-- **Needs and patterns repeat** until they line up, so four on and four off against a week makes a cycle of 56 days. With a weekly pattern, give whole weeks, with 0 for a day that needs nobody: 365 needs would each fall on every weekday in turn. An officer who starts late in the cycle is also on duty at its beginning, from the round before.
+- **Needs and patterns repeat** until they line up, so four on and four off against a week makes a cycle of 56 days. An officer who starts late in the cycle is also on duty at its beginning, from the round before.
+- **Needs that aren't whole weeks drift.** Against a weekly pattern, five needs or 365 would each fall on every weekday in turn, which can take more officers. So give whole weeks, with 0 for a day that needs nobody. The page's opening paragraph ends with a warning if there's more than one need, their number isn't a multiple of 7, and the cycle is longer than their list. Days' names and the needs' values play no part in that, and the warning changes no figure or exit code.
 - **The search stops** after 10 seconds, or after `--time-limit`.
 
 The first line says how sure the headcount is.
@@ -68,6 +69,7 @@ Most everyday problems, even with a year of needs, take well under a second. A f
 For any needs and patterns, once they've been read, and whenever the search is stopped:
 - **No day is short.** If officers start the patterns as the table of days says, every day from then on has its need, across the wrap. They're whole people, and add up to the headcount.
 - **The verdict is true.** The page opens with "the minimum" only if no smaller team covers the needs, whichever permitted patterns and first days its officers have. Otherwise it opens with a number that no team can go below, and the gap from there to the headcount. The note on the search rules out only headcounts below that number.
+- **Drift brings a warning.** The opening paragraph ends with it under the three conditions above, with the right number of needs and of days in the cycle, and otherwise none is added. Without one, no need is moved to another weekday, unless a single need stands for every day.
 - **The roster's figures are right:** each pattern's picture and officers, and each day's starts, officers on duty, need and spare cover.
 - **The counting argument is right.** No team is smaller than its bound. Its table of weights has every weighted day, with the right need, points and total. Each start's points are right, and so are the figures in the "So …" sentence.
 
@@ -79,6 +81,7 @@ The proofs say what's in a page if one is made, and not that one always is. For 
 - Reading the arguments, the size limits, the time limit and the exit codes.
 - Lining the cells up in columns, putting the sections together, and printing them.
 - The headings, the names of days and patterns, the total row of the table of days, the lists of weighted days worked, and the sentences above them.
+- That the cycle is the shortest one, and the words between the verdict and the warning.
 - The answer in fractions, that the weights are short, and that they're the strongest possible once the equations are solved.
 - That the search closes the gap if it has time. The proofs would allow any roster that covers, with a bound of 0 and all the rest called a gap.
 

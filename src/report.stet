@@ -19,7 +19,7 @@ pub fn report(request: Request, solution: Solution) -> Text {
   ).is_prefix_of(result.bytes)
 
   var sections: List<Text> = [
-    summary(solution),
+    summary(solution) + drift_warning(request.days.size, solution.problem.needs.size),
     unicode.format_table(pattern_rows(request, solution), [:left, :right, :left]),
     table_of_numbers(day_rows(request, solution)),
   ]
@@ -110,6 +110,17 @@ fn summary(solution: Solution) -> Text {
 
   fraction = solution.in_fractions else return verdict
   verdict + "If officers came in fractions, it would take {fraction.mixed_number()}.\n"
+}
+
+// Needs that repeat without being whole weeks fall on other weekdays each time round.
+fn drift_warning(need_count: Size, cycle: Size) -> Text {
+  claim result == warning_words(need_count, cycle)
+
+  drifts = need_count > 1 and need_count % 7 != 0 and cycle > need_count
+  if not drifts { return "" }
+  "Warning: the {need_count.with_commas()} needs aren't whole weeks, "
+    + "and repeat end to end over a cycle of {cycle.with_commas()} days. "
+    + "If that isn't meant, give whole weeks, with 0 for a day that needs nobody.\n"
 }
 
 fn pattern_rows(request: Request, solution: Solution) -> List<List<Text>> {
