@@ -14,6 +14,7 @@ const desk_report: Str = embed "../test/weekday-desk.out"
 const three_needs_report: Str = embed "../test/three-needs.out"
 const four_needs_report: Str = embed "../test/four-needs.out"
 const whole_week_report: Str = embed "../test/whole-week.out"
+const spaced_runs_report: Str = embed "../test/spaced-runs.out"
 
 test "the README's example" with scenarios {
   with_tool(() => {
@@ -129,5 +130,29 @@ test "needs that fill the cycle, or are whole weeks, bring no warning" with scen
   with_tool(() => {
     expect run_command("-p 2on2off 1 2 2 1") == CommandResult { stdout: four_needs_report }
     expect run_command("-p 1on1off 3 3 3 3 3 0 0") == CommandResult { stdout: whole_week_report }
+  })
+}
+
+fn comma_refusal(pattern: Str) -> CommandResult {
+  refusal(
+    "pattern \"{pattern}\": a comma could join runs or separate patterns, "
+      + "so leave it out, or give each pattern its own -p"
+  )
+}
+
+test "two patterns with a comma between them aren't taken for one" with scenarios {
+  with_tool(() => {
+    expect run_command("-p 5on2off,4on3off 17 13 15 19 14 16 11")
+      == comma_refusal("5on2off,4on3off")
+    expect run_command("-p 5on2off, 4on3off 17 13 15 19 14 16 11") == comma_refusal("5on2off,")
+    expect run_command(`-p "2 on 2 off, 3 on 2 off, 2 on 3 off" 4`)
+      == comma_refusal("2 on 2 off, 3 on 2 off, 2 on 3 off")
+  })
+}
+
+test "spaces join runs into one pattern" with scenarios {
+  with_tool(() => {
+    expect run_command(`-p "1 on 1 off 2 on 3 off" 2 0 2 2 0 0 0`)
+      == CommandResult { stdout: spaced_runs_report }
   })
 }
