@@ -38,6 +38,37 @@ test "however several days are listed in one argument, they're never read as one
   }
 }
 
+test "whatever mark is put between two patterns, they're never read as one" (
+  first: (u8, u8),
+  second: (u8, u8),
+) {
+  patterns = [first, second].map(((on, off)) => "{Int(on) + 1}on{off}off")
+  for code in 33..127 {
+    mark = Char(u8(code))
+    if mark.is_digit() { continue }  // It would be part of the second pattern's first number.
+    for separator in ["{mark}", "{mark} ", " {mark} "] {
+      expect Request.parse(["1"], [patterns.join(separator)]) fails Mistake { .. }
+    }
+  }
+}
+
+fn mistake_in(needs: [Text], patterns: [Text]) -> Text? {
+  _ = Request.parse(needs, patterns) catch e { return e.message }
+  none
+}
+
+test "a comma is refused by name, wherever it stands and whatever else is wrong" (
+  before: Text,
+  after: Text,
+  needs: List<Text>,
+) {
+  written = "{before},{after}"
+  message = "pattern \"{written}\": a comma could join runs or separate patterns, "
+    + "so leave it out, or give each pattern its own -p"
+  expect mistake_in(["1"], ["X.", written]) == message
+  expect mistake_in(needs, [written]) == message
+}
+
 test "needs and patterns are both required" {
   expect Request.parse([], ["X."]) fails Mistake { .. }
   expect Request.parse(["1"], []) fails Mistake { .. }
