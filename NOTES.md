@@ -2,7 +2,6 @@
 
 ## Open questions about the spec
 - **May patterns be mixed?** Yes. Each officer keeps to one permitted pattern for good, and counts as one head however many days it works.
-- **Does a comma join runs or separate patterns?** It joins them, so `-p 5on2off,4on3off` is one pattern of 14 days, as the page's picture shows. A planner who meant two may be told of more officers than it takes. The alternative is to refuse the comma.
 - **May a day be named "8 Jan"?** No, since `"8 Jan=5"` can't be told from the two days of `"8 Sat=5"`, and losing a day leaves it short.
 - **Is a gap that stays open good enough for the hard cases in README.md?** The spec allows it, and it's stated. Closing it would take a stronger search, such as one that reasons about odd and even headcounts.
 
@@ -20,6 +19,7 @@
 - A cycle is at most 100,000 days, and its days times the patterns' days at most 10,000,000. That takes about a gigabyte, and anything larger is refused with a message.
 - A pattern needs a day on duty. Each run on has to be followed by its days off, even `0off`, since a bare `5on` would mean working every day.
 - Spaces in a picture only group its days, as in `"XXXXX.. XXXX..."`. A picture with spaces and no dots is refused, since they may have been meant as days off.
+- A comma in a pattern is reported ahead of any other mistake in the needs or the patterns, since the shell makes a need of the second half of `-p 5on2off, 4on3off`.
 - Needs are separated by spaces. A comma is refused, since `1,200` could be one day or two.
 - A day's name can't look like a list of needs. So it has no `,`, `;`, `|` or `=`, and doesn't begin with a number and a space: `"8 Jan=5"` is refused, while `"Jan 8=5"` and `8-Jan=5` are fine.
 - A control character in a day's name is shown as U+FFFD, so that it can't break a table.

@@ -16,7 +16,7 @@ pub table PatternError | message: Str {
 
 const digits = ascii_set("0123456789")
 
-// Reads a picture such as "XXXXX..", or runs such as "5on2off" or "2 on 2 off, 3 on 2 off".
+// Reads a picture such as "XXXXX..", or runs such as "5on2off" or "2 on 2 off 3 on 2 off".
 pub fn Pattern.parse(written: Str) -> Pattern {
   text = written.lower_ascii()
   days = if text.contains("on") { parse_runs(text) } else { parse_picture(text) }
@@ -52,8 +52,6 @@ fn parse_runs(text: Str) -> List<Bool> {
       if length > max_days - days.size { fail PatternError.too_long }
       days.grow_by(length, word == "on")
     }
-
-    _ = input.eat_token(",")
   }
 
   days

@@ -2,7 +2,7 @@ fn drawn(text: Str) -> Text { picture(Pattern.parse(text).days) }
 
 test "runs and pictures are read" {
   expect drawn(each("5on2off", " 5 ON 2 Off ", "XXXXX..", "xxxxx ..")) == "XXXXX.."
-  expect drawn("2 on 2 off, 3 on 2 off, 2 on 3 off") == "XX..XXX..XX..."
+  expect drawn("2 on 2 off 3 on 2 off 2 on 3 off") == "XX..XXX..XX..."
   expect drawn("0on5off2on0off") == ".....XX"
 }
 
@@ -47,7 +47,7 @@ test "whatever mark is drawn for a day off, the picture is read as drawn or refu
 fn expect_runs(runs: [(u8, u8)], is_spaced: Bool) {
   var written = "1on0off", expected = "X"
   for (on, off) in runs {
-    written.add(if is_spaced { ", {on} on {off} off" } else { "{on}on{off}off" })
+    written.add(if is_spaced { " {on} on {off} off" } else { "{on}on{off}off" })
     expected.add("X".repeat(Int(on)) + ".".repeat(Int(off)))
   }
 

@@ -10,6 +10,14 @@ pub data Day { name: Text?, need: Need }
 pub data Mistake { message: Text }
 
 pub fn Request.parse(needs: [Text], patterns: [Text]) -> Request {
+  // This comes first, or the second half of an unquoted "5on2off, 4on3off" is blamed as a need.
+  if patterns.first_where(text => text.has(',')) is some(written) {
+    fail Mistake {
+      message: "pattern \"{written}\": a comma could join runs or separate patterns, "
+        + "so leave it out, or give each pattern its own -p",
+    }
+  }
+
   if needs.is_empty() {
     fail Mistake { message: "give the officers needed on each day, as in 4 4 6" }
   }
