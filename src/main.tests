@@ -1,4 +1,5 @@
 // These tests run the real main on a simulated machine.
+import clock { FakeClock }
 import random
 import server/scenarios { CommandResult, run_command, start_command }
 import ./skeptic { Question, rework }
@@ -15,6 +16,7 @@ const three_needs_report: Str = embed "../test/three-needs.out"
 const four_needs_report: Str = embed "../test/four-needs.out"
 const whole_week_report: Str = embed "../test/whole-week.out"
 const spaced_runs_report: Str = embed "../test/spaced-runs.out"
+const odd_need_report: Str = embed "../test/odd-need.out"
 
 test "the README's example" with scenarios {
   with_tool(() => {
@@ -83,6 +85,15 @@ test "a run that finishes prints the same page, whatever its time limit" with sc
 
 test "the search gets 10 seconds unless the planner says otherwise" {
   expect Options { needs: [], patterns: [] }.time_limit == 10s
+}
+
+// This clock moves on a millisecond each time that it's read, however fast or slow the machine is.
+test "the search stops at its time limit" with Clock = FakeClock { step: 1 } {
+  time_limit = each(700ms, 2s)
+  began = Clock.monotonic()
+  page = answer(Options { needs: ["35"], patterns: ["4on3off3on1off3on3off4on7off"], time_limit })
+  expect time_limit <= Clock.monotonic() - began <= time_limit + 10ms
+  expect page == odd_need_report
 }
 
 test "mistakes are explained" with scenarios {
