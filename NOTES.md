@@ -1,9 +1,7 @@
 # Notes
 
 ## Open questions about the spec
-- **May patterns be mixed?** Yes. Each officer keeps to one permitted pattern for good, and counts as one head however many days it works.
-- **May a day be named "8 Jan"?** No, since `"8 Jan=5"` can't be told from the two days of `"8 Sat=5"`, and losing a day leaves it short.
-- **Is a gap that stays open good enough for the hard cases in README.md?** The spec allows it, and it's stated. Closing it would take a stronger search, such as one that reasons about odd and even headcounts.
+None.
 
 ## Rules that must always hold
 1. No day is ever short of officers, counting the duties that wrap around the end of the cycle.
@@ -17,12 +15,14 @@
 ## Other rules
 - A need is at most 1,000,000,000, so that every headcount fits in 64 bits.
 - A cycle is at most 100,000 days, and its days times the patterns' days at most 10,000,000. That takes about a gigabyte, and anything larger is refused with a message.
+- Patterns may be mixed. Each officer keeps to one permitted pattern for good, and counts as one head however many days it works.
 - A pattern needs a day on duty. Each run on has to be followed by its days off, even `0off`, since a bare `5on` would mean working every day.
 - Spaces in a picture only group its days, as in `"XXXXX.. XXXX..."`. A picture with spaces and no dots is refused, since they may have been meant as days off.
 - A comma in a pattern is reported ahead of any other mistake in the needs or the patterns, since the shell makes a need of the second half of `-p 5on2off, 4on3off`.
 - Needs are separated by spaces. A comma is refused, since `1,200` could be one day or two.
-- A day's name can't look like a list of needs. So it has no `,`, `;`, `|` or `=`, and doesn't begin with a number and a space: `"8 Jan=5"` is refused, while `"Jan 8=5"` and `8-Jan=5` are fine.
+- A day's name can't look like a list of needs. So it has no `,`, `;`, `|` or `=`, and doesn't begin with a number and a space: `"8 Jan=5"` is refused, since it can't be told from the two days of `"8 Sat=5"`, while `"Jan 8=5"` and `8-Jan=5` are fine.
 - A control character in a day's name is shown as U+FFFD, so that it can't break a table.
 - If two starts work the same days, the officers go to the earlier pattern and day.
 - Of several rosters with the same headcount, the first that's found is printed, with no attempt to even out the spare cover. A run that finishes in time always prints the same one.
+- A gap that stays open is good enough, so long as it's stated.
 - The time limit is looked at between steps, and a first roster is always made and the weights always shortened, so the largest problems overrun it by a few seconds.
