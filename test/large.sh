@@ -31,6 +31,10 @@ expect_start '2 officers: the minimum'
 "$PROGRAM" -p 31on19off23on27off -t 0s $(needs 100000 1000000000) > out
 expect_start 'the best found before time ran out'
 
+# The longest cycle again, with needs that drift.
+"$PROGRAM" -p 23on9off -t 0s $(needs 3125 1000000000) > out
+grep -qF "the 3,125 needs aren't whole weeks, and repeat end to end over a cycle of 100,000 days" out
+
 # Crews of two cover this pattern exactly, and an odd need leaves far too many cases to search.
 began=$(date +%s)
 "$PROGRAM" -p 4on3off3on1off3on3off4on7off -t 2s 999999999 > out
