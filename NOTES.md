@@ -11,6 +11,9 @@ None.
 5. Otherwise the gap is stated, and the true minimum lies within it.
 6. The page shows the roster and the argument that were found, so these rules hold of what a planner reads.
 7. A page warns that the needs drift exactly when there's more than one, their number isn't a multiple of 7, and the cycle is longer than their list. The warning has the right number of needs and of days.
+8. With `--now`, the new roster leaves no day short and lets nobody go, and the page's short days, changes, moved and hired are true of the two rosters.
+9. "No roster of that size moves fewer" is printed only when it's true. Otherwise no covering roster of that size moves fewer than the bound that's stated.
+10. However short the time, a roster in use that covers every day is printed unchanged, and the headcount is no more than its size.
 
 ## Other rules
 - A need is at most 1,000,000,000, so that every headcount fits in 64 bits.
@@ -22,7 +25,11 @@ None.
 - Needs are separated by spaces. A comma is refused, since `1,200` could be one day or two.
 - A day's name can't look like a list of needs. So it has no `,`, `;`, `|` or `=`, and doesn't begin with a number and a space: `"8 Jan=5"` is refused, since it can't be told from the two days of `"8 Sat=5"`, while `"Jan 8=5"` and `8-Jan=5` are fine.
 - A control character in a day's name is shown as U+FFFD, so that it can't break a table.
-- If two starts work the same days, the officers go to the earlier pattern and day.
-- Of several rosters with the same headcount, the first that's found is printed, with no attempt to even out the spare cover. A run that finishes in time always prints the same one.
+- Without `--now`, if two starts work the same days, the officers go to the earlier pattern and day. With it they count separately, even if a pattern is given twice.
+- Without `--now`, of several rosters with the same headcount, the first that's found is printed, with no attempt to even out the spare cover. A run that finishes in time always prints the same one.
+- With `--now`, the new roster's size is the number in use or the headcount, whichever is larger. It moves the fewest, then has the smallest largest Spare, and then has the most officers on the earliest starts.
+- Only spaces separate the counts in `--now`, and there may be any number of them. A tab or a line break is refused.
+- A count in `--now` that can't be read is reported ahead of a mistake in the needs, since the shell makes needs of the rest of `--now 4, 3, 4`.
+- With `--now`, the search for the headcount gets half the time limit at most, and mending gets whatever is left. If that runs out early, the bound on the number moved may be 0.
 - A gap that stays open is good enough, so long as it's stated.
 - The time limit is looked at between steps, and a first roster is always made and the weights always shortened, so the largest problems overrun it by a few seconds.
