@@ -3,10 +3,10 @@ import big { Nat }
 import unicode
 import ./counting { Argument }
 import ./pattern { picture }
-import ./problem { Start }
+import ./problem { Need, Start }
 import ./request { Request }
 import ./search { Solution }
-import ./staffing { pattern_positions, staffed, starters }
+import ./staffing { count_on_duty, is_laid_out_for, pattern_positions, staffed, starters }
 import ./team { is_enough, no_smaller_team }
 
 pub fn report(request: Request, solution: Solution) -> Text {
@@ -18,10 +18,11 @@ pub fn report(request: Request, solution: Solution) -> Text {
     summary(solution).bytes + warning_words(request.days.size, solution.problem.needs.size) + "\n"
   ).is_prefix_of(result.bytes)
 
+  printed = starters(request.patterns, solution)
   var sections: List<Text> = [
     summary(solution) + drift_warning(request.days.size, solution.problem.needs.size),
-    unicode.format_table(pattern_rows(request, solution), [:left, :right, :left]),
-    table_of_numbers(day_rows(request, solution)),
+    unicode.format_table(pattern_rows(request, printed), [:left, :right, :left]),
+    table_of_numbers(day_rows(request, solution.problem.needs, printed)),
   ]
   if solution.problem.needs.any(need => need > 0) {
     sections += counting_argument(request, solution)
@@ -123,9 +124,10 @@ fn drift_warning(need_count: Size, cycle: Size) -> Text {
     + "If that isn't meant, give whole weeks, with 0 for a day that needs nobody.\n"
 }
 
-fn pattern_rows(request: Request, solution: Solution) -> List<List<Text>> {
+fn pattern_rows(request: Request, printed: [List<Int>]) -> List<List<Text>> {
+  proved require is_laid_out_for(request.patterns, printed)
   claim result.size == request.patterns.size + 1
-  claim every at, counts in starters(request.patterns, solution) {
+  claim every at, counts in printed {
     result[at + 1] is [name, total, drawn]
       and name == pattern_name(at)
       and total == decimal_with_commas(counts.sum())
@@ -133,18 +135,18 @@ fn pattern_rows(request: Request, solution: Solution) -> List<List<Text>> {
   }
 
   var rows: List<List<Text>> = [["Pattern", "Officers", "Days (X is on duty)"]]
-  for at, counts in starters(request.patterns, solution) {
+  for at, counts in printed {
     rows.push([pattern_name(at), counts.sum().with_commas(), picture(request.patterns[at].days)])
   }
 
   rows
 }
 
-fn day_rows(request: Request, solution: Solution) -> List<List<Text>> {
-  spec printed = starters(request.patterns, solution)
-
-  claim result.size == solution.problem.needs.size + 2
-  claim every day, need in solution.problem.needs {
+// `needs` has an entry for each day of the cycle.
+fn day_rows(request: Request, needs: [Need], printed: [List<Int>]) -> List<List<Text>> {
+  proved require is_laid_out_for(request.patterns, printed)
+  claim result.size == needs.size + 2
+  claim every day, need in needs {
     result[day + 1].size == printed.size + 4
       and result[day + 1][0] == request.label(day)
       and shows_starts(result[day + 1][1..printed.size + 1], printed, day)
@@ -155,22 +157,21 @@ fn day_rows(request: Request, solution: Solution) -> List<List<Text>> {
       )
   }
 
-  by_pattern = starters(request.patterns, solution)
   var heading: List<Text> = ["Day"]
-  for at in 0..by_pattern.size { heading.push("Start {pattern_name(at)}") }
+  for at in 0..printed.size { heading.push("Start {pattern_name(at)}") }
   heading += ["On duty", "Need", "Spare"]
 
   var rows: List<List<Text>> = [heading], duty_days = 0
-  for day, need in solution.problem.needs {
+  for day, need in needs {
     // A cell is blank after a pattern's first round, when the same officers start it again.
-    starting = by_pattern.map(counts => counts.get(day).map(count => count.with_commas()) else "")
-    on_duty = solution.problem.on_duty(solution.roster, day)
+    starting = printed.map(counts => counts.get(day).map(count => count.with_commas()) else "")
+    on_duty = count_on_duty(request.patterns, printed, day)
     rows.push([request.label(day)] + starting + cover_cells(on_duty, need))
     duty_days += on_duty
   }
 
-  totals = by_pattern.map(counts => counts.sum().with_commas())
-  rows.push(["Total"] + totals + cover_cells(duty_days, solution.problem.needs.sum()))
+  totals = printed.map(counts => counts.sum().with_commas())
+  rows.push(["Total"] + totals + cover_cells(duty_days, needs.sum()))
   rows
 }
 

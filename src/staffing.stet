@@ -29,6 +29,31 @@ pub spec fn is_laid_out_for(patterns: [Pattern], counts: [List<Int>]) -> Bool {
   }
 }
 
+pub fn count_on_duty(patterns: [Pattern], counts: [List<Int>], day: Size) -> Int {
+  require counts.size == patterns.size
+  claim result == staffed(patterns, counts, day)
+
+  var total = 0
+  for at, pattern in patterns {
+    invariant total == range_list(0, at).sum(done => staffed_by(patterns, counts, done, day))
+
+    total += on_duty_in(pattern, counts[at], day)
+  }
+
+  total
+}
+
+fn on_duty_in(pattern: Pattern, counts: [Int], day: Size) -> Int {
+  claim result == range_list(0, counts.size).sum(first => working(pattern, counts, first, day))
+
+  var total = 0
+  for first, count in counts {
+    if count != 0 and pattern.days[(day - first).floor_mod(pattern.days.size)] { total += count }
+  }
+
+  total
+}
+
 pub fn starters(patterns: [Pattern], solution: Solution) -> List<List<Int>> {
   claim is_laid_out_for(patterns, result)
   claim result.sum(starting => starting.sum()) == solution.roster.sum()
