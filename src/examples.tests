@@ -1,8 +1,10 @@
 // Problems for the tests of every module.
 import big { Nat }
 import random
+import ./inequality { Inequality, terms_from }
 import ./pattern { Pattern }
 import ./problem { Need, Problem }
+import ./whole { Whole }
 
 pub fn problem_of(needs: [Need], patterns: [Str]) -> Problem {
   Problem(needs, patterns.map(text => Pattern.parse(text)))
@@ -24,4 +26,10 @@ pub fn random_pattern(edit rng: random.Rng, length: Size) -> Pattern {
   var days = List.filled_by(length, _ => rng.chance(0.5))
   days[rng.below(length)] = true
   Pattern { days }
+}
+
+pub fn wholes(numbers: [Int]) -> List<Whole> { numbers.map(number => Whole.small(number)) }
+
+pub fn inequality_of(factors: [Int], at_least: Int) -> Frozen<Inequality> {
+  Frozen.of(Inequality { terms: terms_from(0, wholes(factors)), at_least: :small(at_least) })
 }

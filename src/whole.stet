@@ -5,11 +5,22 @@ import big { Integer }
 // A number is only `large` if it doesn't fit in an Int.
 pub type Whole = small(Int) | large(Frozen<Integer>)
 
+pub spec fn Whole.value(self) -> Int {
+  match self {
+    :small(number) => number
+    :large(number) => number.value()
+  }
+}
+
 pub fn Whole.of(take number: Integer) -> Whole {
+  claim result.value() == number.value()
+
   if number.to_int() is some(small) { :small(small) } else { :large(Frozen.of(number)) }
 }
 
 pub fn Whole.to_integer(self) -> Integer {
+  claim result.value() == @value()
+
   match self {
     :small(number) => Integer.from_int(number)
     :large(number) => number
@@ -25,6 +36,8 @@ pub fn Whole.estimate(self) -> F64 {
 }
 
 pub fn Whole.sign(self) -> Int {
+  claim result == @value().sign()
+
   match self {
     :small(number) => number.sign()
     :large(number) => number.sign()
@@ -37,6 +50,36 @@ pub fn Whole.times(self, factor: Int) -> Whole { Whole.small(0).plus_times(self,
 // Returns self + other * factor.
 pub fn Whole.plus_times(self, other: Whole, factor: Int) -> Whole {
   combine(self, :small(1), other, :small(factor), :small(1))
+}
+
+// Returns self + a * b.
+pub inline fn Whole.plus_product(self, a: Whole, b: Whole) -> Whole {
+  claim result.value() == @value() + a.value() * b.value()
+
+  if self is :small(base)
+      and a is :small(x)
+      and b is :small(y)
+      and Int.of(i128(base) + i128(x) * i128(y)) is some(sum) {
+    return :small(sum)
+  }
+
+  Whole.of(@to_integer().add(a.to_integer().mul(b.to_integer())))
+}
+
+pub data Division { quotient: Whole, remainder: Whole }
+
+// Rounds down, so the remainder is never negative.
+pub fn Whole.divide(self, divisor: Whole) -> Division {
+  require divisor.sign() > 0
+  claim result.quotient.value() * divisor.value() + result.remainder.value() == @value()
+  claim 0 <= result.remainder.value() < divisor.value()
+
+  if self is :small(a) and divisor is :small(b) {
+    return Division { quotient: :small(a.floor_div(b)), remainder: :small(a.floor_mod(b)) }
+  }
+
+  division = @to_integer().div_rem_floor(divisor.to_integer()) else panic("division by zero")
+  Division { quotient: Whole.of(division.quotient), remainder: Whole.of(division.remainder) }
 }
 
 // Returns (a * b + c * d) / divisor, rounded toward zero.
