@@ -1,6 +1,7 @@
 // Problems for the tests of every module.
 import big { Nat }
 import random
+import ./goal { Goal }
 import ./inequality { Inequality, terms_from }
 import ./pattern { Pattern }
 import ./problem { Need, Problem }
@@ -8,6 +9,11 @@ import ./whole { Whole }
 
 pub fn problem_of(needs: [Need], patterns: [Str]) -> Problem {
   Problem(needs, patterns.map(text => Pattern.parse(text)))
+}
+
+pub fn goal_of(needs: [Need], patterns: [Str], now: [List<Int>], size: Int) -> Goal {
+  parsed = patterns.map(text => Pattern.parse(text))
+  Goal { needs: Problem(needs, parsed).needs, patterns: parsed, now, size }
 }
 
 // The textbook example of a post office, which takes 22 1/3 in fractions and 23 in whole people.

@@ -9,12 +9,12 @@ pub spec fn staffed(patterns: [Pattern], counts: [List<Int>], day: Int) -> Int {
   range_list(0, patterns.size).sum(at => staffed_by(patterns, counts, at, day))
 }
 
-spec fn staffed_by(patterns: [Pattern], counts: [List<Int>], at: Int, day: Int) -> Int {
+pub spec fn staffed_by(patterns: [Pattern], counts: [List<Int>], at: Int, day: Int) -> Int {
   if not (0 <= at < patterns.size and at < counts.size) { return 0 }
   range_list(0, counts[at].size).sum(first => working(patterns[at], counts[at], first, day))
 }
 
-spec fn working(pattern: Pattern, counts: [Int], first: Int, day: Int) -> Int {
+pub spec fn working(pattern: Pattern, counts: [Int], first: Int, day: Int) -> Int {
   if pattern.days[(day - first).floor_mod(pattern.days.size)] {
     counts.get(first) else 0
   } else {

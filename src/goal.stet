@@ -1,0 +1,88 @@
+// What's asked of a new roster when there's one in use, and what it means to move officers.
+//
+// A roster here is as it's printed: for each pattern, how many start it on each of its days. So
+// starts that work the same days count separately.
+import ./pattern { Pattern }
+import ./problem { Need }
+import ./staffing { count_on_duty, is_laid_out_for, staffed }
+
+// `needs` has an entry for each day of the cycle.
+pub data Goal { needs: List<Need>, patterns: List<Pattern>, now: List<List<Int>>, size: Int }
+
+pub spec fn size_of(roster: [List<Int>]) -> Int { roster.sum(counts => counts.sum()) }
+
+pub spec fn count_at(roster: [List<Int>], at: Int, first: Int) -> Int {
+  if 0 <= at < roster.size { roster[at].get(first) else 0 } else { 0 }
+}
+
+pub spec fn Goal.is_covered_by(self, roster: [List<Int>]) -> Bool {
+  is_laid_out_for(@patterns, roster)
+    and every day, need in @needs { staffed(@patterns, roster, day) >= need }
+}
+
+pub spec fn Goal.is_met_by(self, roster: [List<Int>]) -> Bool {
+  @is_covered_by(roster) and size_of(roster) == @size
+}
+
+// The sum, over every pattern and start, of how far its count falls.
+pub spec fn Goal.moved(self, roster: [List<Int>]) -> Int {
+  range_list(0, @now.size).sum(at => @moved_from(roster, at))
+}
+
+pub spec fn Goal.moved_from(self, roster: [List<Int>], at: Int) -> Int {
+  if not (0 <= at < @now.size) { return 0 }
+  range_list(0, @now[at].size).sum(first => @fall(roster, at, first))
+}
+
+pub spec fn Goal.fall(self, roster: [List<Int>], at: Int, first: Int) -> Int {
+  max(count_at(@now, at, first) - count_at(roster, at, first), 0)
+}
+
+pub spec fn Goal.moves_at_least(self, count: Int) -> Bool {
+  every roster: List<List<Int>> {
+    if @is_met_by(roster) { @moved(roster) >= count }
+  }
+}
+
+pub fn count_officers(roster: [List<Int>]) -> Int {
+  claim result == size_of(roster)
+
+  roster.sum(counts => counts.sum())
+}
+
+pub fn Goal.count_moved(self, roster: [List<Int>]) -> Int {
+  claim result == @moved(roster)
+
+  var total = 0
+  for at, counts in @now {
+    invariant total == range_list(0, at).sum(done => @moved_from(roster, done))
+
+    spec before = total
+    for first, count in counts {
+      invariant total == before + range_list(0, first).sum(done => @fall(roster, at, done))
+
+      total += max(count - roster[at][first], 0)
+    }
+  }
+
+  total
+}
+
+// For each day, and negative if it's short.
+pub fn Goal.spare(self, roster: [List<Int>]) -> List<Int> {
+  claim result.size == @needs.size
+  claim every day, need in @needs { result[day] == staffed(@patterns, roster, day) - need }
+
+  List.filled_by(@needs.size, day => count_on_duty(@patterns, roster, day) - @needs[day])
+}
+
+pub fn Goal.accepts(self, roster: [List<Int>]) -> Bool {
+  claim result == @is_met_by(roster)
+
+  if roster.size != @patterns.size { return false }
+  for at, counts in roster {
+    if counts.size != @patterns[at].days.size or counts.any(count => count < 0) { return false }
+  }
+
+  count_officers(roster) == @size and @spare(roster).all(spare => spare >= 0)
+}

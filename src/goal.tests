@@ -1,0 +1,16 @@
+import ./examples { goal_of }
+
+test "an officer who's hired isn't moved, and one who changes pattern is" {
+  goal = goal_of([1], ["X.", "X."], [[3, 0], [0, 1]], 5)
+  expect goal.count_moved([[3, 1], [0, 1]]) == 0
+  expect goal.count_moved([[1, 1], [3, 0]]) == 3
+}
+
+test "a roster is refused if it's short, negative, the wrong size or the wrong shape" {
+  goal = goal_of([2, 1], ["X.", "X"], [[0, 0], [0]], 3)
+  expect goal.accepts([[2, 0], [1]]) and goal.spare([[2, 0], [1]]) == [1, 0]
+  expect not goal.accepts([[3, 0], [0]])
+  expect not goal.accepts([[-1, 0], [4]])
+  expect not goal.accepts([[0, 0], [2]]) and not goal.accepts([[0, 0], [4]])
+  expect not goal.accepts([[0], [3]]) and not goal.accepts([[2, 1]])
+}
