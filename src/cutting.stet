@@ -5,7 +5,7 @@
 // Branching would try one count after another, which takes ever longer as the counts grow. A cut
 // rules out a fraction at every size at once.
 import ./corner { Corner }
-import ./inequality { Inequality, Term, all_hold_at, rounded_sum, value_at }
+import ./inequality { Inequality, Point, Term, all_hold_at, rounded_sum, value_at }
 import ./whole { Whole }
 
 pub type Cutting {
@@ -15,7 +15,7 @@ pub type Cutting {
   corner: Corner,
 }
   // No whole point is ever lost.
-  claim every point: List<Int> {
+  claim every point: Point {
     if all_hold_at(point, @given) { all_hold_at(point, @cuts) and all_hold_at(point, @held) }
   }
 
@@ -23,7 +23,7 @@ pub type Cutting {
 
 // There's a variable for each floor, which it can't go below. Some whole point has to meet it all.
 pub fn Cutting.new(floors: [Int], inequalities: [Frozen<Inequality>]) -> Cutting {
-  claim every point: List<Int> {
+  claim every point: Point {
     if is_above(point, floors) and all_hold_at(point, inequalities) {
       all_hold_at(point, result.given)
     }
@@ -33,12 +33,12 @@ pub fn Cutting.new(floors: [Int], inequalities: [Frozen<Inequality>]) -> Cutting
   Cutting { given: held + inequalities, cuts: [], held, corner: Corner(floors) }
 }
 
-pub spec fn is_above(point: [Int], floors: [Int]) -> Bool {
+pub spec fn is_above(point: Point, floors: [Int]) -> Bool {
   every variable, floor in floors { value_at(point, variable) >= floor }
 }
 
 fn floor_of(variable: Size, floor: Int) -> Frozen<Inequality> {
-  claim every point: List<Int> {
+  claim every point: Point {
     result.holds_at(point) == (value_at(point, variable) >= floor)
   }
 
@@ -94,7 +94,7 @@ pub fn Cutting.rounded_point(self) -> List<Whole> {
 
 // A bound on the first variable, which is true even if solving was stopped.
 pub fn Cutting.lower_bound(self) -> Int {
-  claim every point: List<Int> {
+  claim every point: Point {
     if all_hold_at(point, @given) { value_at(point, 0) >= result }
   }
 
