@@ -28,3 +28,48 @@ pub fn after_hiring(take unmet: List<Int>, pattern: [Bool], first_day: Size) -> 
 
   unmet
 }
+
+// Tries every roster of `size` officers, and returns the one that is preferred, with the number
+// that it moves. A roster lists every start of the first pattern, then of the second, and so on.
+pub fn best_mend(
+  needs: [Int],
+  patterns: [List<Bool>],
+  cycle: Size,
+  now: [Int],
+  size: Int,
+) -> (List<Int>, Int) {
+  var best: (Int, Int, List<Int>)? = none
+
+  // Those with the most on the earliest starts come first, so they win a tie.
+  for roster in every_share(size, now.size) {
+    var spare = List.filled_by(cycle, day => -needs[day % needs.size]), start = 0, moved = 0
+    for pattern in patterns {
+      for first_day in 0..pattern.size {
+        for step in 0..cycle {
+          if pattern[step % pattern.size] { spare[(first_day + step) % cycle] += roster[start] }
+        }
+
+        if roster[start] < now[start] { moved += now[start] - roster[start] }
+        start += 1
+      }
+    }
+
+    spare.sort()
+    if spare[0] < 0 { continue }
+    if best is some(rival) and (rival.0, rival.1) <= (moved, spare[cycle - 1]) { continue }
+    best = (moved, spare[cycle - 1], roster)
+  }
+
+  (moved, _, roster) = best else panic("no roster of that size covers")
+  (roster, moved)
+}
+
+fn every_share(officers: Int, starts: Int) -> List<List<Int>> {
+  if starts == 1 { return [[officers]] }
+  var shares = List<List<Int>>()
+  for count in reverse 0..=officers {
+    for rest in every_share(officers - count, starts - 1) { shares.push([count] + rest) }
+  }
+
+  shares
+}

@@ -3,6 +3,9 @@
 import random
 import ./draft { Draft }
 
+// After this many steps, a walk has strayed too far from the roster that it began with.
+const steps_to_find = 50
+
 pub type Walk {
   draft: Draft,
   // for each day. It grows while the day is short, which gets the walk out of ruts
@@ -16,6 +19,18 @@ pub fn Walk.new(draft: Draft) -> Walk { Walk { draft, urgency: List.filled(draft
 // Goes on from `roster` if the walk would otherwise find nothing smaller.
 pub fn Walk.catch_up(edit self, roster: [Int]) {
   if roster.sum() <= @draft.roster.sum() { @draft.complete(roster) }
+}
+
+// Returns a roster of at most `size` officers that's close to `rough`, if one turns up in time. The
+// first step is always taken. Somebody has to be needed.
+pub fn Walk.find_near(edit self, rough: [Int], size: Int, should_stop: fn() -> Bool) -> List<Int>? {
+  @draft.complete(rough)
+  for _ in 0..steps_to_find {
+    if @step() is some(roster) and roster.sum() <= size { return roster }
+    if should_stop() { break }
+  }
+
+  none
 }
 
 // Returns the roster if it covers every day, and goes on with one officer fewer.

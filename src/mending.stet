@@ -1,0 +1,125 @@
+// Mends the roster in use. The cuts only reach a whole roster at the very end, so each answer in
+// fractions is rounded along the way. There's a roster and a true bound whenever it's stopped.
+import ./draft { Draft }
+import ./formulation { alike_days, counts_at, formulate, stands_for }
+import ./goal { Goal, count_officers, size_of }
+import ./pattern { Pattern }
+import ./problem { Problem, Start }
+import ./search { Solution }
+import ./staffing { is_laid_out_for, starters }
+import ./walk { Walk }
+
+pub type Mending {
+  pub readonly goal: Goal,
+  pub readonly roster: List<List<Int>>,
+  pub readonly lower_bound: Int,  // on the number moved
+}
+  claim is_laid_out_for(@goal.patterns, @goal.now)
+  claim @goal.is_met_by(@roster)
+  claim @goal.moves_at_least(@lower_bound)
+  claim every method { @goal == old @goal }
+
+// It's for the same needs and patterns, and nobody is let go or hired without cause.
+pub spec fn Mending.follows(self, patterns: [Pattern], solution: Solution) -> Bool {
+  @goal.needs == solution.problem.needs
+    and @goal.patterns == patterns
+    and @goal.size == max(size_of(@goal.now), solution.roster.sum())
+}
+
+// `should_stop` is asked between steps of the work.
+pub fn mend(
+  patterns: [Pattern],
+  now: [List<Int>],
+  solution: Solution,
+  should_stop: fn() -> Bool,
+) -> Mending {
+  proved require is_laid_out_for(patterns, now)
+  claim result.goal.now == now and result.follows(patterns, solution)
+  claim if result.goal.is_met_by(now) { result.roster == now }
+
+  size = max(count_officers(now), solution.headcount())
+  goal = Goal { needs: solution.problem.needs, patterns, now, size }
+  if goal.accepts(now) { return Mending(goal, now) }
+
+  // Decent rosters come first, in case there's no time to solve anything.
+  var mending = Mending(goal, topped_up(goal, flat(starters(patterns, solution))))
+  var walk = Walk(Draft(shortened(goal)))
+  mending.round(edit walk, flat(now), should_stop)
+  if not should_stop() { mending.improve(edit walk, should_stop) }
+  mending
+}
+
+fn Mending.new(goal: Goal, roster: [List<Int>]) -> Mending {
+  proved require is_laid_out_for(goal.patterns, goal.now)
+  claim result.goal == goal and result.roster == roster
+
+  if not goal.accepts(roster) { panic("the first roster doesn't meet the goal") }
+  Mending { goal, roster, lower_bound: 0 }
+}
+
+fn Mending.improve(edit self, edit walk: Walk, should_stop: fn() -> Bool) {
+  var cutting = formulate(@goal)
+  loop {
+    invariant @goal == old @goal and stands_for(cutting.given, @goal)
+
+    is_solved = cutting.solve(should_stop)
+    @lower_bound = cutting.lower_bound()
+    if not is_solved { return }
+    counts = counts_at(cutting.rounded_point())
+    if not cutting.cut(should_stop) { return @offer(topped_up(@goal, counts)) }
+    @round(edit walk, counts, should_stop)
+  }
+}
+
+fn Mending.round(edit self, edit walk: Walk, rough: [Int], should_stop: fn() -> Bool) {
+  if walk.find_near(rough, @goal.size, should_stop) is some(counts) {
+    @offer(topped_up(@goal, counts))
+  }
+}
+
+// Keeps the roster if it's the best so far.
+fn Mending.offer(edit self, roster: [List<Int>]) {
+  if rank(@goal, roster) >= rank(@goal, @roster) { return }
+  if not @goal.accepts(roster) { panic("a proposed roster doesn't meet the goal") }
+  @roster = roster
+}
+
+// The lower rank is preferred.
+fn rank(goal: Goal, roster: [List<Int>]) -> (Int, Int, List<Int>) {
+  largest_spare = goal.spare(roster).max() else panic("a cycle has a day")
+  (goal.count_moved(roster), largest_spare, flat(roster).map(count => -count))
+}
+
+// Makes a roster of the goal's size from one that's no larger. The extra officers stay where they
+// are now, as far as they can.
+fn topped_up(goal: Goal, take counts: List<Int>) -> List<List<Int>> {
+  var extra = goal.size - counts.sum()
+  for start, count_now in flat(goal.now) {
+    staying = min(extra, max(count_now - counts[start], 0))
+    counts[start] += staying
+    extra -= staying
+  }
+
+  counts[0] += extra
+  var roster = List<List<Int>>(), first = 0
+  for pattern in goal.patterns {
+    roster.push(copy counts[first..first + pattern.days.size])
+    first += pattern.days.size
+  }
+
+  roster
+}
+
+fn flat(roster: [List<Int>]) -> List<Int> { roster.flat_map(counts => counts) }
+
+// The same problem with every start, and just the busiest of each group of days that are alike.
+fn shortened(goal: Goal) -> Problem {
+  Problem {
+    needs: alike_days(goal)
+      .map(days => days.map(day => goal.needs[day]).max() else panic("a group has a day")),
+    starts: goal.patterns.flat_map(pattern => List.filled_by(pattern.days.size, day => Start {
+      pattern,
+      day,
+    })),
+  }
+}
