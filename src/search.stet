@@ -50,14 +50,18 @@ pub fn Solution.verdict(self) -> Verdict {
   if headcount == @lower_bound { :minimum_by_search } else { :gap(headcount - @lower_bound) }
 }
 
-// `should_stop` is asked between steps of the work.
-pub fn solve(problem: Problem, should_stop: fn() -> Bool) -> Solution {
+// `should_stop` is asked between steps of the work. `in_use` counts as found if it covers.
+pub fn solve(problem: Problem, should_stop: fn() -> Bool, in_use: List<Int>? = none) -> Solution {
   claim result.problem == problem
+  claim if in_use is some(roster) and problem.is_covered_by(roster) {
+    result.roster.sum() <= roster.sum()
+  }
 
   // A decent roster comes first, in case there's no time to solve the equations.
   var draft = Draft(problem)
   draft.complete(List.filled(problem.starts.size, 0))
   var search = Cases(problem, draft.roster, plain_argument(problem).bound), walk = Walk(draft)
+  if in_use is some(roster) and problem.accepts(roster) { search.offer(roster) }
   take_a_walk(edit search, edit walk, should_stop)
 
   var relaxation = Relaxation(problem)

@@ -86,3 +86,12 @@ test "the weights can be checked by hand even if time runs out in the equations"
   expect solution.in_fractions is none
   expect solution.argument.most_earned.decimal().size <= 4
 }
+
+test "a roster in use counts as found if it covers, even with no time" {
+  problem = problem_of([4, 3, 2, 5, 1, 3, 1], ["5on2off"])
+  alone = solve(problem, () => true)
+  expect alone.headcount() > 5
+  expect solve(problem, () => true, [1, 1, 0, 2, 0, 0, 1]).verdict() == :minimum_by_counting
+  expect solve(problem, () => true, [5, 0, 0, 0, 0, 0, 0]).roster == alone.roster
+  expect solve(problem, () => true, [9, 9, 9, 9, 9, 9, 9]).roster == alone.roster
+}

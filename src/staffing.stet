@@ -1,7 +1,7 @@
 // A roster in the planner's terms: for each permitted pattern, how many officers start it on each
 // of its days. This is what's printed, so it's what the planner will act on.
 import ./pattern { Pattern }
-import ./problem { Start }
+import ./problem { Problem, Start }
 import ./search { Solution }
 
 // The officers on duty, worked out from just the patterns and the printed starts.
@@ -95,6 +95,21 @@ pub fn starters(patterns: [Pattern], solution: Solution) -> List<List<Int>> {
   }
 
   counts
+}
+
+// The other way round from `starters`. Starts that work the same days share a count.
+pub fn by_start(problem: Problem, patterns: [Pattern], counts: [List<Int>]) -> List<Int> {
+  length = problem.needs.size
+  var totals = Map<List<Bool>, Int>()
+  for at, pattern in patterns {
+    for day, count in counts[at] {
+      totals.get_or_insert(Start { pattern: copy pattern, day }.duties(length), 0) += count
+    }
+  }
+
+  problem.starts.map(
+    start => totals.get(start.duties(length)) else panic("a start isn't permitted")
+  )
 }
 
 // For each start, the position of its pattern.
