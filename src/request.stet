@@ -2,20 +2,32 @@
 import unicode
 import ./pattern { Pattern }
 import ./problem { Need, Problem, max_need }
+import ./staffing { is_laid_out_for }
 
-pub data Request { days: List<Day>, patterns: List<Pattern> }
+// `now` is the roster in use: for each pattern, how many start it on each of its days.
+pub data Request { days: List<Day>, patterns: List<Pattern>, now: List<List<Int>>? }
   where days.size > 0 and patterns.size > 0
 
 pub data Day { name: Text?, need: Need }
 pub data Mistake { message: Text }
 
-pub fn Request.parse(needs: [Text], patterns: [Text]) -> Request {
+const max_count = 1_000_000_000
+
+pub fn Request.parse(needs: [Text], patterns: [Text], now: [Text] = []) -> Request {
+  claim if succeeds and result.now is some(roster) { is_laid_out_for(result.patterns, roster) }
+
   // This comes first, or the second half of an unquoted "5on2off, 4on3off" is blamed as a need.
   if patterns.first_where(text => text.has(',')) is some(written) {
     fail Mistake {
       message: "pattern \"{written}\": a comma could join runs or separate patterns, "
         + "so leave it out, or give each pattern its own -p",
     }
+  }
+
+  // This comes before the needs, or the rest of an unquoted "4, 3, 4" is blamed as a need.
+  counts = now.map(text => parse_counts(text))
+  if not now.is_empty() and now.size != patterns.size {
+    fail Mistake { message: "give one --now for each -p, with 0 for a pattern that nobody works" }
   }
 
   if needs.is_empty() {
@@ -26,9 +38,42 @@ pub fn Request.parse(needs: [Text], patterns: [Text]) -> Request {
     fail Mistake { message: "give a duty pattern, as in --pattern 5on2off" }
   }
 
-  Request {
-    days: needs.map(text => parse_day(text)),
-    patterns: patterns.map(text => parse_pattern(text)),
+  days = needs.map(text => parse_day(text))
+  permitted = patterns.map(text => parse_pattern(text))
+  if now.is_empty() { return Request { days, patterns: permitted, now: none } }
+  roster = List.filled_by(now.size, at => for_each_day(counts[at], permitted[at], now[at]))
+  Request { days, patterns: permitted, now: roster }
+}
+
+fn parse_counts(text: Str) -> List<Int> {
+  claim if succeeds {
+    every count in result { count >= 0 }
+  }
+
+  var counts = List<Int>()
+  for word in text.split(' ') {
+    if word.is_empty() { continue }
+    if word.parse_digits(10) is some(count) and count <= max_count {
+      counts.push(count)
+    } else {
+      fail Mistake {
+        message: "--now \"{text}\": write whole numbers from 0 to {max_count}, "
+          + "with spaces between them, as in \"4 3 4 3 4 3 3\"",
+      }
+    }
+  }
+
+  counts
+}
+
+// A lone 0 stands for every day.
+fn for_each_day(counts: [Int], pattern: Pattern, written: Str) -> List<Int> {
+  length = pattern.days.size
+  if counts == [0] { return List.filled(length, 0) }
+  if counts.size == length { return counts }
+  fail Mistake {
+    message: "--now \"{written}\": its pattern has {length.with_noun("day")}, "
+      + "so give a count for each, all in one pair of quotes, or a lone 0",
   }
 }
 

@@ -73,3 +73,51 @@ test "needs and patterns are both required" {
   expect Request.parse([], ["X."]) fails Mistake { .. }
   expect Request.parse(["1"], []) fails Mistake { .. }
 }
+
+test "each --now goes with its pattern, and a lone 0 is nobody" {
+  request = Request.parse(["1"], ["X.", "XX.", "X"], [" 4  1000000000 ", "0", "7"])
+  expected: List<List<Int>> = [[4, 1_000_000_000], [0, 0, 0], [7]]
+  expect request.now == expected
+  expect Request.parse(["1"], ["X."]).now is none
+}
+
+fn blames_now(needs: [Text], patterns: [Text], now: [Text]) -> Bool {
+  _ = Request.parse(needs, patterns, now) catch e { return e.message.contains("--now") }
+  false
+}
+
+test "a --now that isn't a count for each day is refused by name" {
+  text = each(
+    "",
+    " ",
+    "4",
+    "0 0",
+    "4 3 4 3",
+    "4 3 -1",
+    "4 3 +1",
+    "4 3 1.0",
+    "4 3 1000000001",
+    "4 3 99999999999999999999",
+    "4,3,4",
+    "4, 3, 4",
+    "4 3 1,000",
+    "0,",
+    "4\t3\t4",
+    "4 3 4\n",
+    "4 3 x",
+  )
+  expect blames_now(["1"], ["XX."], [text])
+}
+
+test "there's one --now for each pattern" {
+  expect blames_now(["1"], ["X.", "X"], ["0"])
+  expect blames_now(["1"], ["X."], ["0", "0"])
+}
+
+test "a comma in --now is refused by name, whatever is wrong with the needs" (
+  before: Text,
+  after: Text,
+  needs: List<Text>,
+) {
+  expect blames_now(needs, ["X."], ["{before},{after}"])
+}
