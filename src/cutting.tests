@@ -1,4 +1,3 @@
-import big { Integer }
 import random
 import ./examples { inequality_of, wholes }
 

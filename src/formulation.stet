@@ -3,7 +3,7 @@
 // The variables are in the order of preference: the number moved, the largest spare, and then minus
 // the officers on each start, so that more is lower. Last comes how far each start's count falls.
 import ./cutting { Cutting, is_above }
-import ./goal { Goal, count_at, size_of }
+import ./goal { Goal, Place, count_at, list_places, places_of, size_of }
 import ./inequality {
   Inequality, Point, Term, all_hold_at, dot, product, terms_from, total_at, value_at,
 }
@@ -15,9 +15,6 @@ import ./whole { Whole }
 const moved_variable = 0
 const spare_variable = 1
 const first_start = 2
-
-// A pattern's position, and the day on which it's started.
-type Place = (Int, Int)
 
 // Every roster that meets the goal is a point, so a bound on the points is a bound on the moves.
 pub spec fn stands_for(given: [Frozen<Inequality>], goal: Goal) -> Bool {
@@ -197,30 +194,6 @@ fn at_least(take terms: List<Term>, limit: Int) -> Frozen<Inequality> {
 spec fn is_listed(goal: Goal, places: [Place]) -> Bool {
   is_laid_out_for(goal.patterns, goal.now)
     and places == places_of(goal.patterns, goal.patterns.size)
-}
-
-// Every start of the first `count` patterns.
-spec fn places_of(patterns: [Pattern], count: Int) -> [Place] {
-  claim every place in result {
-    0 <= place.0 < patterns.size and 0 <= place.1 < patterns[place.0].days.size
-  }
-
-  if not (1 <= count <= patterns.size) { return [] }
-  places_of(patterns, count - 1)
-    + range_list(0, patterns[count - 1].days.size).map(first => (count - 1, first))
-}
-
-fn list_places(patterns: [Pattern]) -> List<Place> {
-  claim result == places_of(patterns, patterns.size)
-
-  var places = List<Place>()
-  for at, pattern in patterns {
-    invariant places == places_of(patterns, at)
-
-    places += List.filled_by(pattern.days.size, first => (Int(at), Int(first)))
-  }
-
-  places
 }
 
 // A sum over the starts can be taken a pattern at a time.

@@ -9,6 +9,9 @@ import ./staffing { count_on_duty, is_laid_out_for, staffed }
 // `needs` has an entry for each day of the cycle.
 pub data Goal { needs: List<Need>, patterns: List<Pattern>, now: List<List<Int>>, size: Int }
 
+// A pattern's position, and the day on which it's started.
+pub type Place = (Int, Int)
+
 pub spec fn size_of(roster: [List<Int>]) -> Int { roster.sum(counts => counts.sum()) }
 
 pub spec fn count_at(roster: [List<Int>], at: Int, first: Int) -> Int {
@@ -42,6 +45,30 @@ pub spec fn Goal.moves_at_least(self, count: Int) -> Bool {
   every roster: List<List<Int>> {
     if @is_met_by(roster) { @moved(roster) >= count }
   }
+}
+
+// Every start of the first `count` patterns.
+pub spec fn places_of(patterns: [Pattern], count: Int) -> [Place] {
+  claim every place in result {
+    0 <= place.0 < patterns.size and 0 <= place.1 < patterns[place.0].days.size
+  }
+
+  if not (1 <= count <= patterns.size) { return [] }
+  places_of(patterns, count - 1)
+    + range_list(0, patterns[count - 1].days.size).map(first => (count - 1, first))
+}
+
+pub fn list_places(patterns: [Pattern]) -> List<Place> {
+  claim result == places_of(patterns, patterns.size)
+
+  var places = List<Place>()
+  for at, pattern in patterns {
+    invariant places == places_of(patterns, at)
+
+    places += List.filled_by(pattern.days.size, first => (Int(at), Int(first)))
+  }
+
+  places
 }
 
 pub fn count_officers(roster: [List<Int>]) -> Int {

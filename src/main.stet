@@ -2,30 +2,48 @@
 import cli
 import io
 import system
+import ./mending { mend }
 import ./report { report }
 import ./request { Request }
 import ./search
+import ./staffing { by_start }
 
 // Finds the fewest officers who can cover each day's need, and shows why fewer won't do. Give a
 // NEED for each day, with or without a name. The needs and the patterns both repeat for ever.
 //
 // For example: cover -p 5on2off Mon=17 Tue=13 Wed=15 Thu=19 Fri=14 Sat=16 Sun=11
+//
+// To mend the roster in use by moving the fewest officers, give a --now for each -p, in order. It
+// has a count for each day of the pattern, as in the page's Start column, or is 0 if nobody works
+// it. So --now 0 gives a new station the roster with the smallest largest Spare.
 data Options {
   needs: List<Text>,           // the officers needed on one day, as 17 or Mon=17
   patterns: List<Text>,        // a permitted pattern, as 5on2off or XXXXX..
+  now: List<Text> = [],        // how many start a pattern on each day now, as "4 3 4 3 4 3 3"
   time_limit: Duration = 10s,  // when to stop and state the remaining gap
 }
 
 Options is cli.Cli {
-  needs as "NEED", patterns as "-p --pattern PATTERN", time_limit as "-t --time-limit"
+  needs as "NEED",
+  patterns as "-p --pattern PATTERN",
+  now as "--now COUNTS",
+  time_limit as "-t --time-limit"
 }
 
 fn answer(options: Options) -> Text {
   began = Clock.monotonic()
-  request = Request.parse(options.needs, options.patterns)
-  solution = search.solve(request.problem(), () => Clock.monotonic() - began >= options.time_limit)
-  report(request, solution)
+  request = Request.parse(options.needs, options.patterns, options.now)
+  problem = request.problem()
+  now = request.now
+    else return report(request, search.solve(problem, () => has_passed(options.time_limit, began)))
+
+  in_use = by_start(problem, request.patterns, now)
+  solution = search.solve(problem, () => has_passed(options.time_limit / 2, began), in_use)
+  mending = mend(request.patterns, now, solution, () => has_passed(options.time_limit, began))
+  report(request, solution, mending)
 }
+
+fn has_passed(limit: Duration, began: MonotonicTime) -> Bool { Clock.monotonic() - began >= limit }
 
 fn main() -> u8 {
   options = cli.read<Options>("cover") catch e { return cli.report(e) }

@@ -17,6 +17,13 @@ const four_needs_report: Str = embed "../test/four-needs.out"
 const whole_week_report: Str = embed "../test/whole-week.out"
 const spaced_runs_report: Str = embed "../test/spaced-runs.out"
 const odd_need_report: Str = embed "../test/odd-need.out"
+const short_thursday_report: Str = embed "../test/short-thursday.out"
+const two_hired_report: Str = embed "../test/two-hired.out"
+const new_station_report: Str = embed "../test/new-station.out"
+const already_covers_report: Str = embed "../test/already-covers.out"
+const two_patterns_report: Str = embed "../test/two-patterns.out"
+const repeated_starts_report: Str = embed "../test/repeated-starts.out"
+const thousands_report: Str = embed "../test/thousands.out"
 
 test "the README's example" with scenarios {
   with_tool(() => {
@@ -165,5 +172,67 @@ test "spaces join runs into one pattern" with scenarios {
   with_tool(() => {
     expect run_command(`-p "1 on 1 off 2 on 3 off" 2 0 2 2 0 0 0`)
       == CommandResult { stdout: spaced_runs_report }
+  })
+}
+
+test "two moves mend a short Thursday" with scenarios {
+  with_tool(() => {
+    expect run_command(
+      `-p 5on2off --now "4 3 4 3 4 3 3" Mon=17 Tue=13 Wed=15 Thu=19 Fri=14 Sat=16 Sun=11`
+    ) == CommandResult { stdout: short_thursday_report }
+  })
+}
+
+test "a roster that's too small is made up by hiring" with scenarios {
+  with_tool(() => {
+    expect run_command(
+      `-p 5on2off --now "3 3 3 3 3 3 3" Mon=17 Tue=13 Wed=15 Thu=19 Fri=14 Sat=16 Sun=11`
+    ) == CommandResult { stdout: two_hired_report }
+  })
+}
+
+test "a new station gets the smallest largest spare" with scenarios {
+  with_tool(() => {
+    expect run_command(`-p 5on2off --now 0 14 11 6 9 6 12 11`)
+      == CommandResult { stdout: new_station_report }
+  })
+}
+
+test "a roster that covers is printed unchanged, even with no time" with scenarios {
+  with_tool(() => {
+    expect run_command(`-p 5on2off --now "1 1 0 2 0 0 1" -t 0s 4 3 2 5 1 3 1`)
+      == CommandResult { stdout: already_covers_report }
+  })
+}
+
+test "an officer may move to another pattern" with scenarios {
+  with_tool(() => {
+    expect run_command(
+      `-p 5on2off --now "2 0 1 0 1 0 0" -p 3on4off --now "0 0 0 0 2 0 0" Mon=4 Tue=4 Wed=4 Thu=4 Fri=5 Sat=3 Sun=3`
+    ) == CommandResult { stdout: two_patterns_report }
+  })
+}
+
+test "officers stay on a start that works the same days as an earlier one" with scenarios {
+  with_tool(() => {
+    expect run_command(`-p X.X. --now "0 0 2 2" 3 1`)
+      == CommandResult { stdout: repeated_starts_report }
+  })
+}
+
+test "thousands of officers are moved" with scenarios {
+  with_tool(() => {
+    expect run_command(
+      `-p 5on2off --now "3000 3000 3000 3000 3000 3000 3000" 17001 13002 15003 19004 14005 16006 11007`
+    ) == CommandResult { stdout: thousands_report }
+  })
+}
+
+test "a --now with too few counts is refused" with scenarios {
+  with_tool(() => {
+    expect run_command(`-p 5on2off --now "4 3 4 3 4 3" 17 13 15 19 14 16 11`) == refusal(
+      `--now "4 3 4 3 4 3": its pattern has 7 days, `
+        + "so give a count for each, all in one pair of quotes, or a lone 0"
+    )
   })
 }

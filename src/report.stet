@@ -1,7 +1,10 @@
 // Words a solution for the planner.
+part changes
+
 import big { Nat }
 import unicode
 import ./counting { Argument }
+import ./mending { Mending }
 import ./pattern { picture }
 import ./problem { Need, Start }
 import ./request { Request }
@@ -9,8 +12,9 @@ import ./search { Solution }
 import ./staffing { count_on_duty, is_laid_out_for, pattern_positions, staffed, starters }
 import ./team { is_enough, no_smaller_team }
 
-pub fn report(request: Request, solution: Solution) -> Text {
+pub fn report(request: Request, solution: Solution, mending: Mending? = none) -> Text {
   proved require solution.problem.poses(request.needs(), request.patterns)
+  proved require if mending is some(mended) { answers(mended, request, solution) }
   claim verdict_words(solution).is_prefix_of(result.bytes)
 
   // The opening paragraph is the summary and any warning that's due, and then comes a blank line.
@@ -18,9 +22,26 @@ pub fn report(request: Request, solution: Solution) -> Text {
     summary(solution).bytes + warning_words(request.days.size, solution.problem.needs.size) + "\n"
   ).is_prefix_of(result.bytes)
 
-  printed = starters(request.patterns, solution)
-  var sections: List<Text> = [
-    summary(solution) + drift_warning(request.days.size, solution.problem.needs.size),
+  // With a roster in use, the next paragraph compares it with the new one.
+  claim if mending is some(mended) {
+    (
+      summary(solution).bytes
+        + warning_words(request.days.size, solution.problem.needs.size)
+        + "\n"
+        + comparison_words(mended)
+        + "\n"
+    ).is_prefix_of(result.bytes)
+  }
+
+  var opening = summary(solution) + drift_warning(request.days.size, solution.problem.needs.size)
+  var sections = List<Text>()
+  if mending is some(mended) {
+    opening += "\n" + comparison(mended)
+    sections += change_tables(request, mended)
+  }
+
+  printed = mending?.roster else starters(request.patterns, solution)
+  sections += [
     unicode.format_table(pattern_rows(request, printed), [:left, :right, :left]),
     table_of_numbers(day_rows(request, solution.problem.needs, printed)),
   ]
@@ -29,7 +50,7 @@ pub fn report(request: Request, solution: Solution) -> Text {
   }
 
   if solution.lower_bound > solution.argument.bound { sections.push(search_note(solution)) }
-  sections.join("\n")
+  opening + "\n" + sections.join("\n")
 }
 
 // The harms that must never come of trusting a page, in terms of what the planner entered. This
@@ -37,7 +58,8 @@ pub fn report(request: Request, solution: Solution) -> Text {
 pub proof fn page_does_no_harm(request: Request, solution: Solution) {
   require solution.problem.poses(request.needs(), request.patterns)
 
-  // A planner who follows the starts on the page is never short, on any day to come.
+  // A planner who follows the starts on the page is never short, on any day to come. A mended
+  // roster has its own claims, in changes.stet.
   claim every day: Size {
     if starters(request.patterns, solution) returns printed {
       staffed(request.patterns, printed, day) >= request.days[day % request.days.size].need

@@ -161,3 +161,18 @@ proof fn one_count_changes(
     each => staffed_by(patterns, after, each, day),
   )
 }
+
+// When every pattern comes round again, so do the officers on duty.
+pub proof fn staffed_repeats(patterns: [Pattern], counts: [List<Int>], length: Int, day: Size) {
+  require length > 0, every pattern in patterns { length % pattern.days.size == 0 }
+  claim staffed(patterns, counts, day) == staffed(patterns, counts, day % length)
+
+  prove every at in 0..min(patterns.size, counts.size) {
+    staffed_by(patterns, counts, at, day) == staffed_by(patterns, counts, at, day % length)
+  } by {
+    prove every first in 0..counts[at].size {
+      working(patterns[at], counts[at], first, day)
+        == working(patterns[at], counts[at], first, day % length)
+    }
+  }
+}
