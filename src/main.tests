@@ -2,7 +2,10 @@
 import clock { FakeClock }
 import random
 import server/scenarios { CommandResult, run_command, start_command }
-import ./skeptic { Question, rework }
+import ./examples { random_pattern }
+import ./model { best_mend }
+import ./pattern { picture }
+import ./skeptic { Moves, Question, rework }
 
 fn with_tool(scene: fn()) { scenarios.run(main, autostart: false, scene) }
 
@@ -235,4 +238,92 @@ test "a --now with too few counts is refused" with scenarios {
         + "so give a count for each, all in one pair of quotes, or a lone 0"
     )
   })
+}
+
+test "a count that the shell splits off at a comma isn't blamed as a need" with scenarios {
+  with_tool(() => {
+    expect run_command("-p XX. --now 4, 3, 4 5 5 5") == refusal(
+      `--now "4,": write whole numbers from 0 to 1000000000, `
+        + `with spaces between them, as in "4 3 4 3 4 3 3"`
+    )
+    expect run_command("--help").stdout.contains("--now 0")
+  })
+}
+
+fn page_for(question: Question, time_limit: Duration) -> Text {
+  answer(Options {
+    needs: question.needs.map(need => "{need}"),
+    patterns: question.patterns,
+    now: question.now.map(counts => counts.map(count => "{count}").join(" ")),
+    time_limit,
+  })
+}
+
+fn moves_for(question: Question, time_limit: Duration) -> Moves {
+  rework(question, page_for(question, time_limit)).moves else panic("a roster is in use")
+}
+
+fn random_mend(edit rng: random.Rng, longest: Int, most: Int) -> Question {
+  needs = List.filled_by(rng.between(1, longest), _ => rng.between(0, most))
+  lengths = List.filled_by(rng.between(1, 2), _ => rng.between(1, longest))
+  patterns = lengths.map(length => picture(random_pattern(edit rng, length).days))
+  now = lengths.map(length => List.filled_by(length, _ => rng.between(0, 1) * rng.between(0, most)))
+  Question { needs, patterns, now }
+}
+
+test "a mended page holds up wherever time runs out, with small counts or large" (seed: u64)
+    with Clock = FakeClock { step: 1 } {
+  var rng = random.new(seed)
+  most = if rng.chance(0.5) { 9 } else { 1_000_000_000 }
+  question = random_mend(edit rng, 7, most)
+  _ = moves_for(question, Duration.from_ms(rng.between(0, 1) * rng.below(200)))
+}
+
+test "the page has the slow model's roster, or a bound that the model can't beat" (seed: u64)
+    with Clock = FakeClock { step: 1 } {
+  var rng = random.new(seed)
+  question = random_mend(edit rng, 3, 2)
+  days = question.patterns.map(drawn => drawn.bytes.map(mark => mark == 'X'))
+  now = question.now.flat_map(counts => counts)
+  for time_limit in [Duration.from_ms(rng.below(20)), 1h] {
+    moves = moves_for(question, time_limit)
+    counts = moves.roster.flat_map(starting => starting)
+    (best, fewest) = best_mend(question.needs, days, 6, now, counts.sum())
+    expect moves.at_least <= fewest <= moves.moved
+    if time_limit == 1h { expect counts == best and moves.at_least == moves.moved }
+  }
+}
+
+test "a bound in the thousands is stated on the way to the fewest moves"
+    with Clock = FakeClock { step: 1 } {
+  question = Question {
+    needs: [17_001, 13_002, 15_003, 19_004, 14_005, 16_006, 11_007],
+    patterns: ["XXXXX.."],
+    now: [[0, 9000, 1000, 0, 9000, 0, 6000]],
+  }
+
+  // The headcount takes half of the readings, and the first walk takes 50 more.
+  stopped = List.filled_by(200, ms => moves_for(question, Duration.from_ms(ms)))
+  finished = moves_for(question, 1h)
+  expect stopped.all(moves => moves.at_least <= finished.moved <= moves.moved)
+  expect stopped.any(moves => 1000 <= moves.at_least < moves.moved)
+}
+
+const odd_pattern = "XXXX...XXX.XXX...XXXX......."
+
+test "with a roster in use, the search for the headcount gets half the time"
+    with Clock = FakeClock { step: 1 } {
+  time_limit = each(700ms, 2s)
+  began = Clock.monotonic()
+  question = Question { needs: [35], patterns: [odd_pattern], now: [List.filled(28, 3)] }
+  expect page_for(question, time_limit).contains("the best found before time ran out")
+  expect time_limit / 2 <= Clock.monotonic() - began <= time_limit / 2 + 10ms
+}
+
+test "mending stops at the time limit" with Clock = FakeClock { step: 1 } {
+  time_limit = each(20ms, 150ms)
+  began = Clock.monotonic()
+  question = Question { needs: [35], patterns: [odd_pattern], now: [[71] + List.filled(27, 0)] }
+  expect page_for(question, time_limit).contains("Time ran out.")
+  expect time_limit <= Clock.monotonic() - began <= time_limit + 10ms
 }

@@ -1,15 +1,26 @@
 // A skeptical manager, who has only the printed page and what was entered, and reworks every figure
 // on it. This shares no code with the program.
 
-// A pattern is a picture, and `names` is empty if the days have none.
-pub data Question { needs: List<Int>, patterns: List<Text>, names: List<Text> = [] }
+// A pattern is a picture. `names` is empty if the days have none, and `now` if no roster is in use.
+pub data Question {
+  needs: List<Int>,
+  patterns: List<Text>,
+  names: List<Text> = [],
+  now: List<List<Int>> = [],
+}
 
 // What the page says. `at_least` is the headcount itself if that's called the minimum.
-pub data Findings { headcount: Int, at_least: Int, by_counting: Int }
+pub data Findings { headcount: Int, at_least: Int, by_counting: Int, moves: Moves? }
+
+// `at_least` is the number moved itself if the page says that no roster moves fewer.
+pub data Moves { roster: List<List<Int>>, moved: Int, at_least: Int }
 
 // Checks all that can be checked by hand. That leaves `at_least`, if it rests on the search.
 pub fn rework(question: Question, page: Str) -> Findings {
-  sections = page.split_text("\n\n").map(section => "{section.trim_end()}")
+  whole_page = page.split_text("\n\n").map(section => "{section.trim_end()}")
+  first_table = whole_page.find_where(section => section.contains("(X is on duty)"))
+    else panic("no table of patterns")
+  sections = whole_page[..1] + whole_page[first_table..]
   starting = read_starts(question, sections[2])
   expect_patterns(question, starting, sections[1])
   expect_cover(question, starting, sections[2])
@@ -17,7 +28,15 @@ pub fn rework(question: Question, page: Str) -> Findings {
   is_anyone_needed = question.needs.any(need => need > 0)
   cycle = sections[2].lines().size - 2
   by_counting = if is_anyone_needed { rework_count(question, cycle, sections[3..8]) } else { 0 }
-  headcount = starting.sum(counts => counts.sum())
+  headcount = number(words_of(sections[0])[0])
+  size_now = question.now.sum(counts => counts.sum())
+  expect starting.sum(counts => counts.sum()) == max(headcount, size_now)
+  expect (first_table == 1) == question.now.is_empty()
+  var moves: Moves? = none
+  if first_table > 1 {
+    moves = rework_changes(question, cycle, headcount, starting, whole_page[1..first_table])
+  }
+
   at_least = read_verdict(before_warning(question, cycle, sections[0]), headcount, by_counting)
 
   // The search is credited with just what the verdict rests on.
@@ -31,7 +50,60 @@ pub fn rework(question: Question, page: Str) -> Findings {
 
   expect sections[if is_anyone_needed { 8 } else { 3 }..] == notes
   expect page.contains("minimum") == (at_least == headcount)
-  Findings { headcount, at_least, by_counting }
+  Findings { headcount, at_least, by_counting, moves }
+}
+
+// Checks what the page says of the roster in use, apart from the bound on the number moved.
+fn rework_changes(
+  question: Question,
+  cycle: Int,
+  headcount: Int,
+  roster: [List<Int>],
+  sections: [Text],
+) -> Moves {
+  var short: List<Text> = ["Day On duty now Need Short"]
+  for day in 0..cycle {
+    (on_duty, need) = (question.on_duty(question.now, day), question.need_on(day))
+    if on_duty < need {
+      short.push("{question.label(day)} {figures([on_duty, need, need - on_duty])}")
+    }
+  }
+
+  var changes: List<Text> = ["Pattern Start Now New Change"], moved = 0, joined = 0
+  for at, counts in question.now {
+    for first_day, now in counts {
+      new = roster[at][first_day]
+      row = "P{at + 1} {question.label(first_day)} {figures([now, new])}"
+      if new > now {
+        joined += new - now
+        changes.push("{row} +{(new - now).with_commas()}")
+      } else if new < now {
+        moved += now - new
+        changes.push("{row} -{(now - new).with_commas()}")
+      }
+    }
+  }
+
+  expect sections[1..].map(section => rows_of(section))
+    == [short, changes].filter(rows => rows.size > 1)
+
+  (size_now, hired) = (question.now.sum(counts => counts.sum()), joined - moved)
+  expect hired >= 0
+  if short.size == 1 { expect roster == question.now and headcount <= size_now }
+
+  [before, after, verdict] = sections[0].lines() else panic("not three lines")
+  short_days = (short.size - 1).with_noun("day")
+  expect before == "The roster in use has {officers(size_now)}, and leaves {short_days} short."
+  expect after
+    == "The roster below has {officers(size_now + hired)}, with {moved.with_commas()} moved and {hired.with_commas()} hired."
+  if verdict == "No roster of that size moves fewer." {
+    return Moves { roster, moved, at_least: moved }
+  }
+
+  at_least = number(words_of(verdict.trim_suffix("."))[11])
+  expect verdict == "Time ran out. A roster of that size moves at least {at_least.with_commas()}."
+  expect 0 <= at_least < moved
+  Moves { roster, moved, at_least }
 }
 
 // Checks that the opening ends with the warning if that's due, and returns the other lines.
@@ -104,14 +176,7 @@ fn expect_cover(question: Question, starting: [List<Int>], section: Str) {
   var expected: List<Text> = ["Day {headings.join(" ")} On duty Need Spare"]
   var duty_days = 0, needed_days = 0
   for day in 0..cycle {
-    var on_duty = 0
-    for at, drawn in question.patterns {
-      for first_day, count in starting[at] {
-        expect count >= 0
-        if works(drawn, first_day, day) { on_duty += count }
-      }
-    }
-
+    on_duty = question.on_duty(starting, day)
     need = question.need_on(day)
     expect on_duty >= need
     starts = starting.filter_map(counts => counts.get(day))
@@ -200,6 +265,18 @@ fn in_runs(days: [Int]) -> Text {
 
 fn Question.lines_up_after(self, days: Int) -> Bool {
   days % @needs.size == 0 and @patterns.all(drawn => days % drawn.size == 0)
+}
+
+fn Question.on_duty(self, starting: [List<Int>], day: Int) -> Int {
+  var total = 0
+  for at, drawn in @patterns {
+    for first_day, count in starting[at] {
+      expect count >= 0
+      if works(drawn, first_day, day) { total += count }
+    }
+  }
+
+  total
 }
 
 fn Question.need_on(self, day: Int) -> Int { @needs[day % @needs.size] }

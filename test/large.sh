@@ -42,3 +42,20 @@ seconds=$(($(date +%s) - began))
 [ "$seconds" -ge 2 ] && [ "$seconds" -lt 8 ] || { echo "a limit of 2 s took $seconds s"; exit 1; }
 expect_start 'the best found before time ran out'
 grep -qF 'It takes at least 1,999,999,998, so a gap of' out
+
+expect_line() {
+  grep -qF -- "$1" out || { echo "expected '$1', but got: $(head -n 8 out)"; exit 1; }
+}
+
+# Thousands of officers are mended on two patterns, well within the usual limit.
+began=$(date +%s)
+"$PROGRAM" -p 5on2off --now "900 0 700 0 1100 300 0" -p 4on4off --now "$(needs 8 500 | tr '\n' ' ')" \
+  4701 4302 4503 4904 4405 3606 3107 > out
+seconds=$(($(date +%s) - began))
+[ "$seconds" -lt 5 ] || { echo "mending a week took $seconds s"; exit 1; }
+expect_line 'No roster of that size moves fewer.'
+
+# The longest cycle and the largest needs, with the largest count all on one start.
+"$PROGRAM" -p 31on19off23on27off --now "1000000000 $(needs 99 13 | tr '\n' ' ')" -t 0s \
+  $(needs 100000 1000000000) > out
+expect_line 'and leaves 46,000 days short.'
