@@ -1,6 +1,6 @@
 # Fewest Officers for Cover
 
-`cover` takes the officers needed on each day and the permitted duty patterns. It prints how many should start a pattern on each day, where the spare cover falls, and a lower bound that can be checked by hand.
+`cover` takes the officers needed on each day and the permitted duty patterns. It prints how many should start a pattern on each day, where the spare cover falls, and a lower bound that can be checked by hand. It can also mend the roster in use, by moving the fewest officers.
 
     stet build -o tmp/cover
     tmp/cover -p 5on2off Mon=17 Tue=13 Wed=15 Thu=19 Fri=14 Sat=16 Sun=11
@@ -65,6 +65,33 @@ In the last case, the next line states the gap that remains. All three exit with
 
 Most everyday problems, even with a year of needs, take well under a second. A few keep a gap of one, such as a flat, odd need from about 21 up with `4on3off3on1off3on3off4on7off`. Patterns that run for months can keep a gap of a tenth of the headcount or more.
 
+## Mending the roster in use
+Give one `--now` for each `-p`, in the same order. It's one argument, with a count from 0 to 1,000,000,000 for each day of the pattern, as in the page's Start column. A lone `0` means that nobody works that pattern.
+
+    tmp/cover -p 5on2off --now "4 3 4 3 4 3 3" Mon=17 Tue=13 Wed=15 Thu=19 Fri=14 Sat=16 Sun=11
+
+The opening paragraph and the counting argument still speak of the fewest officers. The tables of patterns and days show the new roster, and this comes before them:
+
+    The roster in use has 24 officers, and leaves 1 day short.
+    The roster below has 24 officers, with 2 moved and 0 hired.
+    No roster of that size moves fewer.
+
+    Day    On duty now  Need  Short
+    4 Thu           17    19      2
+
+    Pattern  Start  Now  New  Change
+    P1       1 Mon    4    5      +1
+    P1       4 Thu    3    4      +1
+    P1       5 Fri    4    3      -1
+    P1       6 Sat    3    2      -1
+
+- **Nobody is let go.** The new roster's size is the number in use or the headcount, whichever is larger, and any extra officers are hired.
+- **The fewest are moved,** to any start of any permitted pattern. That's the sum of how far each start's count falls. A tie goes to the smallest largest Spare, and then to the most officers on P1's first start, on its second, and so on.
+- **A new station** can give `--now 0`, to get the roster with the smallest largest Spare.
+- **The time limit covers everything,** and the search for the headcount gets half of it at most. If it runs out, the best roster found is printed, and ties may go unsettled without a word. Unless none can move fewer, the third line then gives a bound, as in `Time ran out. A roster of that size moves at least 1.` A roster in use that covers every day is always printed unchanged.
+
+A week's needs on one or two everyday patterns are usually mended in under a second, however many officers there are. If the headcount keeps a gap, its half of the time comes first. A few questions use all the time and keep a gap of a few moves, mostly with two patterns of two weeks or more, or an irregular one.
+
 ## What's proved
 For any needs and patterns, once they've been read, and whenever the search is stopped:
 - **No day is short.** If officers start the patterns as the table of days says, every day from then on has its need, across the wrap. They're whole people, and add up to the headcount.
@@ -72,10 +99,13 @@ For any needs and patterns, once they've been read, and whenever the search is s
 - **Drift brings a warning.** The opening paragraph ends with it under the three conditions above, with the right number of needs and of days in the cycle, and otherwise none is added. Without one, no need is moved to another weekday, unless a single need stands for every day.
 - **The roster's figures are right:** each pattern's picture and officers, and each day's starts, officers on duty, need and spare cover.
 - **The counting argument is right.** No team is smaller than its bound. Its table of weights has every weighted day, with the right need, points and total. Each start's points are right, and so are the figures in the "So …" sentence.
+- **A mended roster covers every day from then on, and lets nobody go.** Its size is the number in use or the headcount, whichever is larger.
+- **The comparison is true of the two rosters:** their sizes, the numbers short, moved and hired, and the rows of short days and of changes.
+- **"No roster of that size moves fewer" is true.** Otherwise the page states a bound that's below the number moved, and that no covering roster of that size goes below.
 
 The proofs say what's in a page if one is made, and not that one always is. For the tables, they stop at the text of each cell. For the page as a whole, they say only how it opens.
 
-**Checked on every run:** a roster is only kept once it passes a check that whole officers cover every day, and a case is only ruled out once its counting argument passes a check. The checks themselves are proved. If either ever failed, the command would stop and print no roster.
+**Checked on every run:** a roster is only kept once it passes a check that whole officers cover every day, and a case is only ruled out once its counting argument passes a check. A mended roster's size is checked too, and so is each sum behind the bound on the moves. The checks themselves are proved. If one ever failed, the command would stop and print no roster.
 
 **Only tested:**
 - Reading the arguments, the size limits, the time limit and the exit codes.
@@ -84,6 +114,8 @@ The proofs say what's in a page if one is made, and not that one always is. For 
 - That the cycle is the shortest one, and the words between the verdict and the warning.
 - The answer in fractions, that the weights are short, and that they're the strongest possible once the equations are solved.
 - That the search closes the gap if it has time. The proofs would allow any roster that covers, with a bound of 0 and all the rest called a gap.
+- That mending reaches the fewest moves if it has time, and how it settles ties.
+- That a roster in use that covers counts as found, and so is printed unchanged.
 
 The tests compare small problems with a brute-force model. src/skeptic.tests reworks the figures from the printed page alone, for searches that finish and for those that are stopped along the way.
 
@@ -92,3 +124,5 @@ The tests compare small problems with a brute-force model. src/skeptic.tests rew
 - src/relaxation.stet solves it in exact fractions, which also gives each day a weight. src/weighting.stet shortens the weights, and src/counting.stet turns them into a bound.
 - src/search.stet branches toward whole people, with rosters from src/draft.stet and src/walk.stet. It can only rule a case out by showing a counting argument to src/cases.stet, which is proved to lose none.
 - src/staffing.stet groups the starts by pattern, and src/report.stet words the page. src/team.stet proves that a bound on the solver's rosters holds for any team.
+- src/goal.stet defines a mended roster and its moves, and src/formulation.stet writes that as inequalities. src/cutting.stet solves them in whole people, with fractions from src/corner.stet. Its cuts and its bound come from src/inequality.stet, which is proved to lose no roster.
+- src/mending.stet keeps the best roster found, and src/changes.stet words how it differs from the one in use.
