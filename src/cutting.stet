@@ -61,8 +61,6 @@ fn Cutting.worst_breach(self) -> Frozen<Inequality>? {
 
   var worst: Frozen<Inequality>? = none, furthest = 0.0
   for inequality in @given + @cuts {
-    invariant if worst is some(breached) { @given.has(breached) or @cuts.has(breached) }
-
     distance = @corner.distance(inequality) else continue
     if worst is none or distance > furthest {
       worst = inequality

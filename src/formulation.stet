@@ -81,8 +81,6 @@ fn moving(goal: Goal, places: [Place]) -> List<Frozen<Inequality>> {
   first_fall = first_start + places.size
   var given = List<Frozen<Inequality>>()
   for at, place in places {
-    invariant stands_for(given, goal)
-
     count = Term { variable: first_start + at, factor: :small(-1) }
     fall = Term { variable: first_fall + at, factor: :small(1) }
     more = [at_least([count], 0), at_least([count, fall], goal.now[place.0][place.1])]
@@ -232,7 +230,6 @@ proof fn falls_add_up(goal: Goal, roster: [List<Int>], places: [Place], factors:
   claim dot(point_of(goal, roster), first_start + places.size, factors, factors.size)
     == -goal.moved(roster)
 
-  reads_back(goal, roster, places)
   dot_by_place(
     point_of(goal, roster),
     first_start + places.size,
@@ -297,7 +294,6 @@ proof fn duties_add_up(
   claim dot(point_of(goal, roster), first_start, factors, factors.size)
     == sign * staffed(goal.patterns, roster, day)
 
-  reads_back(goal, roster, places)
   dot_by_place(
     point_of(goal, roster),
     first_start,

@@ -63,8 +63,6 @@ pub fn list_places(patterns: [Pattern]) -> List<Place> {
 
   var places = List<Place>()
   for at, pattern in patterns {
-    invariant places == places_of(patterns, at)
-
     places += List.filled_by(pattern.days.size, first => (Int(at), Int(first)))
   }
 
@@ -82,8 +80,6 @@ pub fn Goal.count_moved(self, roster: [List<Int>]) -> Int {
 
   var total = 0
   for at, counts in @now {
-    invariant total == range_list(0, at).sum(done => @moved_from(roster, done))
-
     spec before = total
     for first, count in counts {
       invariant total == before + range_list(0, first).sum(done => @fall(roster, at, done))

@@ -89,7 +89,6 @@ fn Sum.add(edit self, inequality: Inequality, weight: Whole) {
   }
 
   for at, term in inequality.terms {
-    invariant @at_least == old @at_least
     invariant every point: Point {
       @excess_at(point)
         == (old self).excess_at(point) + weight.value() * total_at(point, inequality.terms[..at])

@@ -60,6 +60,7 @@ fn Mending.new(goal: Goal, roster: [List<Int>]) -> Mending {
 fn Mending.improve(edit self, edit walk: Walk, should_stop: fn() -> Bool) {
   var cutting = formulate(@goal)
   loop {
+    // Every roster stays among the solver's points, so its bound is a bound on the moves.
     invariant @goal == old @goal and stands_for(cutting.given, @goal)
 
     is_solved = cutting.solve(should_stop)
