@@ -1,7 +1,7 @@
 # Notes
 
 ## Open questions about the spec
-None.
+- **What if the number in use plus `--hire` is too few to cover every day?** The ticket fixes the size and doesn't say. Rule 1 forbids a short roster, and an intake can't be raised, so the command exits with 2, prints no page, and says how many it takes. The alternatives are to hire more than was asked, or to relax rule 1 and print the roster that's least short.
 
 ## Rules that must always hold
 1. No day is ever short of officers, counting the duties that wrap around the end of the cycle.
@@ -13,7 +13,9 @@ None.
 7. A page warns that the needs drift exactly when there's more than one, their number isn't a multiple of 7, and the cycle is longer than their list. The warning has the right number of needs and of days.
 8. With `--now`, the new roster leaves no day short and lets nobody go, and the page's short days, changes, moved and hired are true of the two rosters.
 9. "No roster of that size moves fewer" is printed only when it's true. Otherwise no covering roster of that size moves fewer than the bound that's stated.
-10. However short the time, a roster in use that covers every day is printed unchanged, and the headcount is no more than its size.
+10. However short the time, a roster in use that covers every day is printed unchanged, apart from any recruits that `--hire` adds, and the headcount is no more than its size. So recruits never cause a move in it.
+11. With `--hire N`, a roster that's printed has the number in use plus N. That size is called too small only when no roster of it covers the needs.
+12. Without `--hire`, every page is as it was before there was such an option.
 
 ## Other rules
 - A need is at most 1,000,000,000, so that every headcount fits in 64 bits.
@@ -27,9 +29,10 @@ None.
 - A control character in a day's name is shown as U+FFFD, so that it can't break a table.
 - Without `--now`, if two starts work the same days, the officers go to the earlier pattern and day. With it they count separately, even if a pattern is given twice.
 - Without `--now`, of several rosters with the same headcount, the first that's found is printed, with no attempt to even out the spare cover. A run that finishes in time always prints the same one.
-- With `--now`, the new roster's size is the number in use or the headcount, whichever is larger. It moves the fewest, then has the smallest largest Spare, and then has the most officers on the earliest starts.
+- With `--now`, the new roster's size is the number in use or the headcount, whichever is larger, unless `--hire` sets it. It moves the fewest, then has the smallest largest Spare, and then has the most officers on the earliest starts.
 - Only spaces separate the counts in `--now`, and there may be any number of them. A tab or a line break is refused.
 - A count in `--now` that can't be read is reported ahead of a mistake in the needs, since the shell makes needs of the rest of `--now 4, 3, 4`.
+- The N of `--hire` is digits alone, with no spaces around it. A mistake in it is reported ahead of one in the needs. If it's given twice, the last one counts, as with `--time-limit`.
 - With `--now`, the search for the headcount gets half the time limit at most, and mending gets whatever is left. If that runs out early, the bound on the number moved may be 0.
 - A gap that stays open is good enough, so long as it's stated.
 - The time limit is looked at between steps, and a first roster is always made and the weights always shortened, so the largest problems overrun it by a few seconds.
