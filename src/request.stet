@@ -4,8 +4,9 @@ import ./pattern { Pattern }
 import ./problem { Need, Problem, max_need }
 import ./staffing { is_laid_out_for }
 
-// `now` is the roster in use: for each pattern, how many start it on each of its days.
-pub data Request { days: List<Day>, patterns: List<Pattern>, now: List<List<Int>>? }
+// `now` is the roster in use: for each pattern, how many start it on each of its days. `hire` is
+// how many recruits join it, if the planner has said.
+pub data Request { days: List<Day>, patterns: List<Pattern>, now: List<List<Int>>?, hire: Size? }
   where days.size > 0 and patterns.size > 0
 
 pub data Day { name: Text?, need: Need }
@@ -13,7 +14,12 @@ pub data Mistake { message: Text }
 
 const max_count = 1_000_000_000
 
-pub fn Request.parse(needs: [Text], patterns: [Text], now: [Text] = []) -> Request {
+pub fn Request.parse(
+  needs: [Text],
+  patterns: [Text],
+  now: [Text] = [],
+  hire: Text? = none,
+) -> Request {
   claim if succeeds and result.now is some(roster) { is_laid_out_for(result.patterns, roster) }
 
   // This comes first, or the second half of an unquoted "5on2off, 4on3off" is blamed as a need.
@@ -30,6 +36,19 @@ pub fn Request.parse(needs: [Text], patterns: [Text], now: [Text] = []) -> Reque
     fail Mistake { message: "give one --now for each -p, with 0 for a pattern that nobody works" }
   }
 
+  var recruits: Size? = none
+  if hire is some(text) {
+    recruits = parse_count(text) else fail Mistake {
+      message: "--hire \"{text}\": write a whole number from 0 to {max_count}, as in 2",
+    }
+
+    if now.is_empty() {
+      fail Mistake {
+        message: "--hire adds to the roster in use, so give --now too, or --now 0 for a new station",
+      }
+    }
+  }
+
   if needs.is_empty() {
     fail Mistake { message: "give the officers needed on each day, as in 4 4 6" }
   }
@@ -40,9 +59,12 @@ pub fn Request.parse(needs: [Text], patterns: [Text], now: [Text] = []) -> Reque
 
   days = needs.map(text => parse_day(text))
   permitted = patterns.map(text => parse_pattern(text))
-  if now.is_empty() { return Request { days, patterns: permitted, now: none } }
+  if now.is_empty() {
+    return Request { days, patterns: permitted, now: none, hire: none }
+  }
+
   roster = List.filled_by(now.size, at => for_each_day(counts[at], permitted[at], now[at]))
-  Request { days, patterns: permitted, now: roster }
+  Request { days, patterns: permitted, now: roster, hire: recruits }
 }
 
 fn parse_counts(text: Str) -> List<Int> {
@@ -53,7 +75,7 @@ fn parse_counts(text: Str) -> List<Int> {
   var counts = List<Int>()
   for word in text.split(' ') {
     if word.is_empty() { continue }
-    if word.parse_digits(10) is some(count) and count <= max_count {
+    if parse_count(word) is some(count) {
       counts.push(count)
     } else {
       fail Mistake {
@@ -64,6 +86,11 @@ fn parse_counts(text: Str) -> List<Int> {
   }
 
   counts
+}
+
+fn parse_count(word: Str) -> Size? {
+  count = try word.parse_digits(10)
+  if count <= max_count { Size(count) } else { none }
 }
 
 // A lone 0 stands for every day.

@@ -121,3 +121,25 @@ test "a comma in --now is refused by name, whatever is wrong with the needs" (
 ) {
   expect blames_now(needs, ["X."], ["{before},{after}"])
 }
+
+test "--hire is a count, and 0 isn't the same as leaving it out" {
+  (text, count) = each(("0", 0), ("2", 2), ("007", 7), ("1000000000", 1_000_000_000))
+  expect Request.parse(["1"], ["X."], ["0"], text).hire == count
+  expect Request.parse(["1"], ["X."], ["0"]).hire is none
+}
+
+fn blames_hire(needs: [Text], now: [Text], hire: Text) -> Bool {
+  _ = Request.parse(needs, ["X."], now, hire) catch e { return e.message.starts_with("--hire") }
+  false
+}
+
+test "any other --hire is refused by name, whatever is wrong with the needs" (needs: List<Text>) {
+  for text in [
+    "", " ", " 2", "2 ", "2 3", "-1", "-0", "+1", "1.0", "1e3", "1,000", "1,", "1_000", "two",
+    "1000000001", "99999999999999999999",
+  ] {
+    expect blames_hire(["1"], ["0"], text) and blames_hire(needs, ["0"], text)
+  }
+}
+
+test "--hire needs a --now, even to hire nobody" { expect blames_hire(["1"], [], each("0", "25")) }
