@@ -6,7 +6,7 @@ import ./goal { Goal, count_at, count_officers, list_places, places_of, size_of 
 pub spec fn answers(mending: Mending, request: Request, solution: Solution) -> Bool {
   request.now is some(now)
     and mending.goal.now == now
-    and mending.follows(request.patterns, solution)
+    and mending.follows(request.patterns, request.hire, solution)
 }
 
 // The harms that must never come of trusting a mended roster, in terms of what the planner entered.

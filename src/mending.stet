@@ -18,35 +18,59 @@ pub type Mending {
   claim @goal.is_met_by(@roster)
   claim @goal.moves_at_least(@lower_bound)
   claim every method { @goal == old @goal }
+  claim every method { @goal.moved(@roster) <= old @goal.moved(@roster) }
 
 // It's for the same needs and patterns, and nobody is let go or hired without cause.
-pub spec fn Mending.follows(self, patterns: [Pattern], solution: Solution) -> Bool {
+pub spec fn Mending.follows(self, patterns: [Pattern], hire: Size?, solution: Solution) -> Bool {
   @goal.needs == solution.problem.needs
     and @goal.patterns == patterns
-    and @goal.size == max(size_of(@goal.now), solution.roster.sum())
+    and @goal.size
+      == if hire is some(recruits) {
+        size_of(@goal.now) + recruits
+      } else {
+        max(size_of(@goal.now), solution.roster.sum())
+      }
 }
 
-// `should_stop` is asked between steps of the work.
+// `should_stop` is asked between steps of the work. With no `hire`, it hires as few as it can.
 pub fn mend(
   patterns: [Pattern],
   now: [List<Int>],
   solution: Solution,
   should_stop: fn() -> Bool,
+  hire: Size? = none,
 ) -> Mending {
   proved require is_laid_out_for(patterns, now)
-  claim result.goal.now == now and result.follows(patterns, solution)
+  proved require if hire is some(recruits) { size_of(now) + recruits >= solution.roster.sum() }
+  claim result.goal.now == now and result.follows(patterns, hire, solution)
   claim if result.goal.is_met_by(now) { result.roster == now }
+  claim if result.goal.is_covered_by(now) { result.goal.moved(result.roster) == 0 }
 
-  size = max(count_officers(now), solution.headcount())
+  size_now = count_officers(now)
+  size = size_now + (hire else max(solution.headcount() - size_now, 0))
   goal = Goal { needs: solution.problem.needs, patterns, now, size }
   if goal.accepts(now) { return Mending(goal, now) }
 
   // Decent rosters come first, in case there's no time to solve anything.
-  var mending = Mending(goal, topped_up(goal, flat(starters(patterns, solution))))
+  var mending = Mending(goal, first_roster(goal, solution))
   var walk = Walk(Draft(shortened(goal)))
   mending.round(edit walk, flat(now), should_stop)
   if not should_stop() { mending.improve(edit walk, should_stop) }
   mending
+}
+
+// If the roster in use covers every day, the recruits just join it.
+fn first_roster(goal: Goal, solution: Solution) -> List<List<Int>> {
+  proved require is_laid_out_for(goal.patterns, goal.now), goal.size >= size_of(goal.now)
+  claim if goal.is_covered_by(goal.now) { goal.moved(result) == 0 }
+
+  if goal.spare(goal.now).any(spare => spare < 0) {
+    return topped_up(goal, flat(starters(goal.patterns, solution)))
+  }
+
+  var roster = goal.now
+  roster[0][0] += goal.size - count_officers(goal.now)
+  roster
 }
 
 fn Mending.new(goal: Goal, roster: [List<Int>]) -> Mending {
@@ -87,6 +111,8 @@ fn Mending.offer(edit self, roster: [List<Int>]) {
 
 // The lower rank is preferred.
 fn rank(goal: Goal, roster: [List<Int>]) -> (Int, Int, List<Int>) {
+  claim result.0 == goal.moved(roster)
+
   largest_spare = goal.spare(roster).max() else panic("a cycle has a day")
   (goal.count_moved(roster), largest_spare, flat(roster).map(count => -count))
 }

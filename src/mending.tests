@@ -3,20 +3,28 @@ import ./examples { random_pattern }
 import ./model { best_mend }
 import ./problem { Need }
 import ./search
+import ./staffing
 
 // Mends for so many checks of the time, or until it's finished.
-fn mended(needs: [Int], patterns: [Pattern], now: [List<Int>], checks: Int?) -> Mending {
+fn mended(
+  needs: [Int],
+  patterns: [Pattern],
+  now: [List<Int>],
+  checks: Int?,
+  hire: Size? = none,
+) -> Mending {
   solution = search.solve(Problem(needs.map(need => Need(need)), patterns), () => false)
   var asked = 0
   mend(patterns, now, solution, () => {
     asked += 1
     checks is some(most) and asked > most
-  })
+  }, hire)
 }
 
 test "the roster matches the slow model, and the bound holds wherever it's stopped" (
   seed: u64,
   checks: u8,
+  is_hiring: Bool,
 ) {
   var rng = random.new(seed)
   needs = List.filled_by([1, 2, 3, 6][rng.below(4)], _ => rng.between(0, 2))
@@ -24,12 +32,16 @@ test "the roster matches the slow model, and the bound holds wherever it's stopp
   patterns = lengths[rng.below(lengths.size)].map(length => random_pattern(edit rng, length))
   now = patterns.map(pattern => pattern.days.map(_ => rng.between(0, 1) * rng.between(0, 3)))
 
-  finished = mended(needs, patterns, now, none)
-  (days, goal) = (patterns.map(pattern => pattern.days), finished.goal)
+  days = patterns.map(pattern => pattern.days)
+  usual = mended(needs, patterns, now, 0).goal
+  hire: Size? = if is_hiring { Size(usual.size - flat(now).sum() + rng.below(3)) } else { none }
+  finished = mended(needs, patterns, now, none, hire)
+  goal = finished.goal
+  if hire is some(recruits) { expect goal.size == flat(now).sum() + recruits }
   (roster, moved) = best_mend(needs, days, goal.needs.size, flat(now), goal.size)
   expect flat(finished.roster) == roster and finished.lower_bound == moved
 
-  stopped = mended(needs, patterns, now, Int(checks) % 30)
+  stopped = mended(needs, patterns, now, Int(checks) % 30, hire)
   expect goal.accepts(stopped.roster)
   expect stopped.lower_bound <= moved <= goal.count_moved(stopped.roster)
 }
@@ -73,4 +85,32 @@ test "a week on everyday patterns takes few steps, however many officers there a
 test "with no time, spare officers stay where they are" {
   mending = mended([2, 2], [Pattern.parse("X.")], [[9, 0]], 0)
   expect mending.roster == [[7, 2]] and mending.lower_bound == 0
+}
+
+test "recruits move nobody in a roster that covers, wherever it's stopped" (seed: u64, checks: u8) {
+  var rng = random.new(seed)
+  most = [3, 30, 1_000_000_000][rng.below(3)]
+  patterns = List.filled_by(rng.between(1, 2), _ => random_pattern(edit rng, 6))
+  now = patterns.map(pattern => pattern.days.map(_ => rng.between(0, 1) * rng.between(0, most)))
+  needs =
+    List.filled_by(6, day => rng.between(0, min(staffing.count_on_duty(patterns, now, day), most)))
+  hire = Size(rng.between(0, most))
+
+  problem = Problem(needs.map(need => Need(need)), patterns)
+  solution = search.solve(problem, () => true, staffing.by_start(problem, patterns, now))
+  var asked = 0
+  roster = flat(
+    mend(patterns, now, solution, () => {
+      asked += 1
+      asked > Int(checks) % 30
+    }, hire).roster
+  )
+
+  expect roster.sum() == flat(now).sum() + hire
+  for start, count in flat(now) { expect roster[start] >= count }
+}
+
+test "recruits are placed even if nobody is needed" {
+  expect mended([0], [Pattern.parse("X..")], [[0, 2, 0]], none, 4).roster == [[2, 2, 2]]
+  expect mended([0], [Pattern.parse("X..")], [[0, 0, 0]], none, 1).roster == [[1, 0, 0]]
 }

@@ -22,9 +22,10 @@ pub fn Walk.catch_up(edit self, roster: [Int]) {
 }
 
 // Returns a roster of at most `size` officers that's close to `rough`, if one turns up in time. The
-// first step is always taken. Somebody has to be needed.
+// first step is always taken.
 pub fn Walk.find_near(edit self, rough: [Int], size: Int, should_stop: fn() -> Bool) -> List<Int>? {
   @draft.complete(rough)
+  if @draft.roster.sum() == 0 { return @draft.roster }  // Nobody is needed, so none can be dropped.
   for _ in 0..steps_to_find {
     if @step() is some(roster) and roster.sum() <= size { return roster }
     if should_stop() { break }
