@@ -37,6 +37,40 @@ pub proof fn mending_does_no_harm(request: Request, solution: Solution, mending:
   }
 }
 
+// Says why there's no page, if no roster has been found that the recruits are enough for. The
+// Solution's own claims say that nothing below `lower_bound` covers.
+pub fn too_few(size_now: Int, hire: Size, solution: Solution) -> Text? {
+  claim (result is none) == (size_now + hire >= solution.roster.sum())
+  claim if result is some(message) { message == too_few_words(size_now, hire, solution) }
+
+  size = size_now + hire
+  if size >= solution.headcount() { return none }
+  reason = if size < solution.lower_bound {
+    "it takes at least {solution.lower_bound.with_commas()} to cover every day. "
+  } else {
+    "time ran out before so few were found to cover every day. A longer --time-limit may settle it. "
+  }
+
+  enough = solution.headcount() - size_now
+  "with --hire there would be {officers(size)}, but "
+    + reason
+    + "Hiring {enough.with_commas()} would be enough"
+}
+
+spec fn too_few_words(size_now: Int, hire: Size, solution: Solution) -> [u8] {
+  "with --hire there would be "
+    + officer_words(size_now + hire)
+    + ", but "
+    + (if size_now + hire < solution.lower_bound {
+      "it takes at least " + decimal_with_commas(solution.lower_bound) + " to cover every day. "
+    } else {
+      "time ran out before so few were found to cover every day. A longer --time-limit may settle it. "
+    })
+    + "Hiring "
+    + decimal_with_commas(solution.roster.sum() - size_now)
+    + " would be enough"
+}
+
 // A table with nothing under its heading is left out.
 fn change_tables(request: Request, mending: Mending) -> List<Text> {
   var sections = List<Text>()

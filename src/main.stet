@@ -2,9 +2,10 @@
 import cli
 import io
 import system
+import ./goal { count_officers }
 import ./mending { mend }
-import ./report { report }
-import ./request { Request }
+import ./report { report, too_few }
+import ./request { Mistake, Request }
 import ./search
 import ./staffing { by_start }
 
@@ -16,10 +17,15 @@ import ./staffing { by_start }
 // To mend the roster in use by moving the fewest officers, give a --now for each -p, in order. It
 // has a count for each day of the pattern, as in the page's Start column, or is 0 if nobody works
 // it. So --now 0 gives a new station the roster with the smallest largest Spare.
+//
+// If the intake is fixed, add --hire N. The new roster then has the number in use plus N, and is
+// refused if that's too few. So --hire 0 is a hiring freeze, and --now 0 --hire 25 lays out a new
+// station of 25.
 data Options {
   needs: List<Text>,           // the officers needed on one day, as 17 or Mon=17
   patterns: List<Text>,        // a permitted pattern, as 5on2off or XXXXX..
   now: List<Text> = [],        // how many start a pattern on each day now, as "4 3 4 3 4 3 3"
+  hire: Text? = none,          // how many recruits join the roster in use
   time_limit: Duration = 10s,  // when to stop and state the remaining gap
 }
 
@@ -27,19 +33,25 @@ Options is cli.Cli {
   needs as "NEED",
   patterns as "-p --pattern PATTERN",
   now as "--now COUNTS",
+  hire as "--hire N",
   time_limit as "-t --time-limit"
 }
 
 fn answer(options: Options) -> Text {
   began = Clock.monotonic()
-  request = Request.parse(options.needs, options.patterns, options.now)
+  request = Request.parse(options.needs, options.patterns, options.now, options.hire)
   problem = request.problem()
   now = request.now
     else return report(request, search.solve(problem, () => has_passed(options.time_limit, began)))
 
   in_use = by_start(problem, request.patterns, now)
   solution = search.solve(problem, () => has_passed(options.time_limit / 2, began), in_use)
-  mending = mend(request.patterns, now, solution, () => has_passed(options.time_limit, began))
+  if request.hire is some(hire) and too_few(count_officers(now), hire, solution) is some(message) {
+    fail Mistake { message }
+  }
+
+  mending =
+    mend(request.patterns, now, solution, () => has_passed(options.time_limit, began), request.hire)
   report(request, solution, mending)
 }
 

@@ -3,7 +3,7 @@ import clock { FakeClock }
 import random
 import server/scenarios { CommandResult, run_command, start_command }
 import ./examples { random_pattern }
-import ./model { best_mend }
+import ./model { best_mend, fewest_officers }
 import ./pattern { picture }
 import ./skeptic { Moves, Question, rework }
 
@@ -27,6 +27,11 @@ const already_covers_report: Str = embed "../test/already-covers.out"
 const two_patterns_report: Str = embed "../test/two-patterns.out"
 const repeated_starts_report: Str = embed "../test/repeated-starts.out"
 const thousands_report: Str = embed "../test/thousands.out"
+const two_recruits_report: Str = embed "../test/two-recruits.out"
+const three_recruits_report: Str = embed "../test/three-recruits.out"
+const covers_with_recruits_report: Str = embed "../test/covers-with-recruits.out"
+const station_of_25_report: Str = embed "../test/station-of-25.out"
+const recruits_two_patterns_report: Str = embed "../test/recruits-two-patterns.out"
 
 test "the README's example" with scenarios {
   with_tool(() => {
@@ -250,11 +255,100 @@ test "a count that the shell splits off at a comma isn't blamed as a need" with 
   })
 }
 
+test "two recruits mend a short Thursday with nobody moved" with scenarios {
+  with_tool(() => {
+    expect run_command(
+      `-p 5on2off --now "4 3 4 3 4 3 3" --hire 2 Mon=17 Tue=13 Wed=15 Thu=19 Fri=14 Sat=16 Sun=11`
+    ) == CommandResult { stdout: two_recruits_report }
+  })
+}
+
+test "a hiring freeze mends by moves alone" with scenarios {
+  with_tool(() => {
+    expect run_command(
+      `-p 5on2off --now "4 3 4 3 4 3 3" --hire 0 Mon=17 Tue=13 Wed=15 Thu=19 Fri=14 Sat=16 Sun=11`
+    ) == CommandResult { stdout: short_thursday_report }
+  })
+}
+
+test "recruits beyond the headcount save moves" with scenarios {
+  with_tool(() => {
+    expect run_command(
+      `-p 5on2off --now "3 3 3 3 3 3 3" --hire 3 Mon=17 Tue=13 Wed=15 Thu=19 Fri=14 Sat=16 Sun=11`
+    ) == CommandResult { stdout: three_recruits_report }
+  })
+}
+
+test "recruits are added to a roster that covers" with scenarios {
+  with_tool(() => {
+    expect run_command(
+      `-p 5on2off --now "7 5 1 8 0 2 0" --hire 3 Mon=17 Tue=13 Wed=15 Thu=19 Fri=14 Sat=16 Sun=11`
+    ) == CommandResult { stdout: covers_with_recruits_report }
+  })
+}
+
+test "a new station is laid out at the size that's asked for" with scenarios {
+  with_tool(() => {
+    expect run_command(
+      `-p 5on2off --now 0 --hire 25 Mon=17 Tue=13 Wed=15 Thu=19 Fri=14 Sat=16 Sun=11`
+    ) == CommandResult { stdout: station_of_25_report }
+  })
+}
+
+test "a recruit may take any pattern" with scenarios {
+  with_tool(() => {
+    expect run_command(
+      `-p 5on2off -p 3on4off --now "3 1 1 0 1 0 0" --now 0 --hire 2 Mon=4 Tue=4 Wed=5 Thu=5 Fri=6 Sat=4 Sun=3`
+    ) == CommandResult { stdout: recruits_two_patterns_report }
+  })
+}
+
+test "a --hire that's alone or isn't a count is refused" with scenarios {
+  with_tool(() => {
+    needs = "Mon=17 Tue=13 Wed=15 Thu=19 Fri=14 Sat=16 Sun=11"
+    expect run_command("-p 5on2off --hire 25 {needs}") == refusal(
+      "--hire adds to the roster in use, so give --now too, or --now 0 for a new station"
+    )
+    for text in ["1,000", "-1", "1000000001", ""] {
+      expect run_command("-p 5on2off --now \"4 3 4 3 4 3 3\" --hire \"{text}\" {needs}")
+        == refusal("--hire \"{text}\": write a whole number from 0 to 1000000000, as in 2")
+    }
+
+    expect run_command("--help").stdout.contains("--now 0 --hire 25")
+  })
+}
+
+test "too few recruits bring no roster, since it would leave a day short" with scenarios {
+  with_tool(() => {
+    question = `-p 5on2off --now "3 3 3 3 3 3 3" Mon=17 Tue=13 Wed=15 Thu=19 Fri=14 Sat=16 Sun=11`
+    for hire in [0, 1] {
+      expect run_command("{question} --hire {hire}") == refusal(
+        "with --hire there would be {21 + hire} officers, but it takes at least 23 to cover every day. "
+          + "Hiring 2 would be enough"
+      )
+    }
+
+    expect run_command("{question} --hire 2") == CommandResult { stdout: two_hired_report }
+  })
+}
+
+test "a size that hasn't been ruled out isn't called too small" with scenarios {
+  with_tool(() => {
+    expect run_command("-p X.X... --now 0 --hire 3 -t 0s 1") == refusal(
+      "with --hire there would be 3 officers, but time ran out before so few were found to cover every day. "
+        + "A longer --time-limit may settle it. Hiring 4 would be enough"
+    )
+    expect run_command("-p X.X... --now 0 --hire 2 -t 0s 1").stderr.contains("at least 3 to")
+    expect run_command("-p X.X... --now 0 --hire 3 1").stderr.contains("at least 4 to")
+  })
+}
+
 fn page_for(question: Question, time_limit: Duration) -> Text {
   answer(Options {
     needs: question.needs.map(need => "{need}"),
     patterns: question.patterns,
     now: question.now.map(counts => counts.map(count => "{count}").join(" ")),
+    hire: question.hire.map(hire => "{hire}"),
     time_limit,
   })
 }
@@ -292,6 +386,38 @@ test "the page has the slow model's roster, or a bound that the model can't beat
     expect moves.at_least <= fewest <= moves.moved
     if time_limit == 1h { expect counts == best and moves.at_least == moves.moved }
   }
+}
+
+test "a page with recruits holds up wherever time runs out" (seed: u64)
+    with Clock = FakeClock { step: 1 } {
+  var rng = random.new(seed)
+  most = if rng.chance(0.5) { 9 } else { 100_000_000 }
+  question = random_mend(edit rng, 7, most)
+
+  // No pattern here takes more than seven officers for each one that's needed.
+  hire = rng.between(7 * most, 10 * most)
+  time_limit = Duration.from_ms(rng.between(0, 1) * rng.below(200))
+  _ = moves_for(Question { ..question, hire }, time_limit)
+}
+
+test "recruits are placed as the slow model says, and refused just when it finds them too few" (
+  seed: u64,
+) with Clock = FakeClock { step: 1 } {
+  var rng = random.new(seed)
+  hire = rng.below(4)
+  question = Question { ..random_mend(edit rng, 3, 2), hire }
+  days = question.patterns.map(drawn => drawn.bytes.map(mark => mark == 'X'))
+  now = question.now.flat_map(counts => counts)
+  headcount = fewest_officers(question.needs, days, 6)
+  moves = moves_for(question, 1h) catch Mistake(mistake) {
+    expect now.sum() + hire < headcount
+    expect mistake.message.contains("it takes at least {headcount} to")
+    return
+  }
+
+  expect (moves.roster.flat_map(starting => starting), moves.at_least)
+    == best_mend(question.needs, days, 6, now, now.sum() + hire)
+  expect moves.moved == moves.at_least
 }
 
 test "a bound in the thousands is stated on the way to the fewest moves"

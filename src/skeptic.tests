@@ -7,6 +7,7 @@ pub data Question {
   patterns: List<Text>,
   names: List<Text> = [],
   now: List<List<Int>> = [],
+  hire: Int? = none,
 }
 
 // What the page says. `at_least` is the headcount itself if that's called the minimum.
@@ -30,7 +31,10 @@ pub fn rework(question: Question, page: Str) -> Findings {
   by_counting = if is_anyone_needed { rework_count(question, cycle, sections[3..8]) } else { 0 }
   headcount = number(words_of(sections[0])[0])
   size_now = question.now.sum(counts => counts.sum())
-  expect starting.sum(counts => counts.sum()) == max(headcount, size_now)
+  size = starting.sum(counts => counts.sum())
+  expect size
+    == if question.hire is some(hire) { size_now + hire } else { max(headcount, size_now) }
+  expect size >= headcount
   expect (first_table == 1) == question.now.is_empty()
   var moves: Moves? = none
   if first_table > 1 {
@@ -89,7 +93,9 @@ fn rework_changes(
 
   (size_now, hired) = (question.now.sum(counts => counts.sum()), joined - moved)
   expect hired >= 0
-  if short.size == 1 { expect roster == question.now and headcount <= size_now }
+  if short.size == 1 {
+    expect moved == 0 and hired == (question.hire else 0) and headcount <= size_now
+  }
 
   [before, after, verdict] = sections[0].lines() else panic("not three lines")
   short_days = (short.size - 1).with_noun("day")
