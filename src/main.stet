@@ -45,9 +45,12 @@ fn answer(options: Options) -> Text {
     else return report(request, search.solve(problem, () => has_passed(options.time_limit, began)))
 
   in_use = by_start(problem, request.patterns, now)
-  solution = search.solve(problem, () => has_passed(options.time_limit / 2, began), in_use)
-  if request.hire is some(hire) and too_few(count_officers(now), hire, solution) is some(message) {
-    fail Mistake { message }
+  var solution = search.solve(problem, () => has_passed(options.time_limit / 2, began), in_use)
+  if request.hire is some(hire) {
+    // The roster in use may be nearer to covering with so few than anything that the search found.
+    size_now = count_officers(now)
+    solution.reach_for(size_now + hire, in_use, () => has_passed(options.time_limit, began))
+    if too_few(size_now, hire, solution) is some(message) { fail Mistake { message } }
   }
 
   mending =

@@ -343,6 +343,16 @@ test "a size that hasn't been ruled out isn't called too small" with scenarios {
   })
 }
 
+test "recruits who mend the roster in use are enough, though the search has no time"
+    with scenarios {
+  with_tool(() => {
+    expect run_command("-p 5on2off -t 0s 4 3 2 5 1 3 1").stdout.starts_with("6 officers: the best")
+    page = run_command(`-p 5on2off --now "1 1 0 1 0 0 1" --hire 1 -t 0s 4 3 2 5 1 3 1`).stdout
+    expect page.starts_with("5 officers")
+    expect page.contains("The roster below has 5 officers, with 0 moved and 1 hired.")
+  })
+}
+
 fn page_for(question: Question, time_limit: Duration) -> Text {
   answer(Options {
     needs: question.needs.map(need => "{need}"),
@@ -388,7 +398,26 @@ test "the page has the slow model's roster, or a bound that the model can't beat
   }
 }
 
-test "a page with recruits holds up wherever time runs out" (seed: u64)
+test "a page with barely enough recruits holds up, or else they're refused" (seed: u64)
+    with Clock = FakeClock { step: 1 } {
+  var rng = random.new(seed)
+  question = random_mend(edit rng, 7, 30)
+  time_limit = Duration.from_ms(rng.between(0, 1) * rng.below(40))
+  usual = rework(question, page_for(question, time_limit))
+  size_now = question.now.sum(counts => counts.sum())
+  for size in max(usual.at_least - 1, size_now)..=usual.headcount {
+    _ = moves_for(
+      Question { ..question, hire: size - size_now },
+      time_limit,
+    ) catch Mistake(mistake) {
+      expect size < usual.headcount
+      expect mistake.message.contains("time ran out") == (size >= usual.at_least)
+      continue
+    }
+  }
+}
+
+test "a page with plenty of recruits holds up wherever time runs out" (seed: u64)
     with Clock = FakeClock { step: 1 } {
   var rng = random.new(seed)
   most = if rng.chance(0.5) { 9 } else { 100_000_000 }
@@ -451,5 +480,14 @@ test "mending stops at the time limit" with Clock = FakeClock { step: 1 } {
   began = Clock.monotonic()
   question = Question { needs: [35], patterns: [odd_pattern], now: [[71] + List.filled(27, 0)] }
   expect page_for(question, time_limit).contains("Time ran out.")
+  expect time_limit <= Clock.monotonic() - began <= time_limit + 10ms
+}
+
+test "a size that's in the gap gets the whole time limit before it's refused"
+    with Clock = FakeClock { step: 1 } {
+  time_limit = each(700ms, 2s)
+  began = Clock.monotonic()
+  question = Question { needs: [35], patterns: [odd_pattern], now: [List.filled(28, 2)], hire: 14 }
+  expect page_for(question, time_limit) fails Mistake { .. }
   expect time_limit <= Clock.monotonic() - began <= time_limit + 10ms
 }

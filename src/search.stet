@@ -29,6 +29,7 @@ pub type Solution {
   claim @problem.takes_at_least(@argument.bound)
   claim @argument.is_right_for(@problem)
   claim @argument.bound <= @lower_bound
+  claim every method { @problem == old @problem }
 
 pub type Verdict = minimum_by_counting | minimum_by_search | gap(Int)
 
@@ -94,6 +95,23 @@ pub fn solve(problem: Problem, should_stop: fn() -> Bool, in_use: List<Int>? = n
     lower_bound: search.lower_bound,
     argument,
     in_fractions,
+  }
+}
+
+// If `size` is in the gap, walks from `rough` until it has a roster that small. The first step is
+// always taken.
+pub fn Solution.reach_for(edit self, size: Int, rough: [Int], should_stop: fn() -> Bool) {
+  if not (@lower_bound <= size < @headcount()) { return }
+  var draft = Draft(@problem)
+  draft.complete(rough)
+  var walk = Walk(draft)
+  loop {
+    if walk.step() is some(roster) and roster.sum() < @headcount() {
+      if not @problem.accepts(roster) { panic("a proposed roster leaves a day short") }
+      @roster = roster
+    }
+
+    if @headcount() <= size or should_stop() { return }
   }
 }
 
