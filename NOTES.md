@@ -35,5 +35,6 @@
 - The N of `--hire` is digits alone, with no spaces around it. A mistake in it is reported ahead of one in the needs. If it's given twice, the last one counts, as with `--time-limit`.
 - With `--now`, the search for the headcount gets half the time limit at most, and mending gets whatever is left. If that runs out early, the bound on the number moved may be 0.
 - If the size that `--hire` gives is in the headcount's gap, mending's time goes first on looking for a roster that small, starting from the one in use. One that's found becomes the headcount. Otherwise the size is refused, with a message that time ran out.
+- With `--hire`, a run that's out of time spreads the recruits that it hasn't placed evenly over the starts.
 - A gap that stays open is good enough, so long as it's stated.
 - The time limit is looked at between steps, and a first roster is always made and the weights always shortened, so the largest problems overrun it by a few seconds.

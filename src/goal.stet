@@ -6,8 +6,15 @@ import ./pattern { Pattern }
 import ./problem { Need }
 import ./staffing { count_on_duty, is_laid_out_for, staffed }
 
-// `needs` has an entry for each day of the cycle.
-pub data Goal { needs: List<Need>, patterns: List<Pattern>, now: List<List<Int>>, size: Int }
+// `needs` has an entry for each day of the cycle. If the planner has fixed the intake, `size` may
+// be far more than it takes to cover.
+pub data Goal {
+  needs: List<Need>,
+  patterns: List<Pattern>,
+  now: List<List<Int>>,
+  size: Int,
+  is_intake_fixed: Bool = false,
+}
 
 // A pattern's position, and the day on which it's started.
 pub type Place = (Int, Int)

@@ -48,7 +48,14 @@ pub fn mend(
 
   size_now = count_officers(now)
   size = size_now + (hire else max(solution.headcount() - size_now, 0))
-  goal = Goal { needs: solution.problem.needs, patterns, now, size }
+  goal = Goal {
+    needs: solution.problem.needs,
+    patterns,
+    now,
+    size,
+    is_intake_fixed: hire is not none,
+  }
+
   if goal.accepts(now) { return Mending(goal, now) }
 
   // Decent rosters come first, in case there's no time to solve anything.
@@ -98,7 +105,7 @@ fn Mending.improve(edit self, edit walk: Walk, should_stop: fn() -> Bool) {
 
 fn Mending.round(edit self, edit walk: Walk, rough: [Int], should_stop: fn() -> Bool) {
   if walk.find_near(rough, @goal.size, should_stop) is some(counts) {
-    @offer(topped_up(@goal, counts))
+    @offer(topped_up(@goal, counts, rough))
   }
 }
 
@@ -118,16 +125,20 @@ fn rank(goal: Goal, roster: [List<Int>]) -> (Int, Int, List<Int>) {
 }
 
 // Makes a roster of the goal's size from one that's no larger. The extra officers stay where they
-// are now, as far as they can.
-fn topped_up(goal: Goal, take counts: List<Int>) -> List<List<Int>> {
-  var extra = goal.size - counts.sum()
-  for start, count_now in flat(goal.now) {
-    staying = min(extra, max(count_now - counts[start], 0))
-    counts[start] += staying
-    extra -= staying
+// are now, as far as they can. A fixed intake may leave many more, who go where `rough` has them
+// and are otherwise spread over every start.
+fn topped_up(goal: Goal, take counts: List<Int>, rough: [Int] = []) -> List<List<Int>> {
+  raise_toward(edit counts, flat(goal.now), goal.size)
+  if goal.is_intake_fixed {
+    raise_toward(edit counts, rough, goal.size)
+    (extra, starts) = (goal.size - counts.sum(), counts.size)
+    for start in 0..starts {
+      counts[start] += (extra * (start + 1)).ceil_div(starts) - (extra * start).ceil_div(starts)
+    }
+  } else {
+    counts[0] += goal.size - counts.sum()
   }
 
-  counts[0] += extra
   var roster = List<List<Int>>(), first = 0
   for pattern in goal.patterns {
     roster.push(copy counts[first..first + pattern.days.size])
@@ -135,6 +146,16 @@ fn topped_up(goal: Goal, take counts: List<Int>) -> List<List<Int>> {
   }
 
   roster
+}
+
+// Raises each count to what's wanted, until they add up to `size`.
+fn raise_toward(edit counts: List<Int>, wanted: [Int], size: Int) {
+  var extra = size - counts.sum()
+  for start, count in wanted {
+    added = min(extra, max(count - counts[start], 0))
+    counts[start] += added
+    extra -= added
+  }
 }
 
 fn flat(roster: [List<Int>]) -> List<Int> { roster.flat_map(counts => counts) }

@@ -114,3 +114,20 @@ test "recruits are placed even if nobody is needed" {
   expect mended([0], [Pattern.parse("X..")], [[0, 2, 0]], none, 4).roster == [[2, 2, 2]]
   expect mended([0], [Pattern.parse("X..")], [[0, 0, 0]], none, 1).roster == [[1, 0, 0]]
 }
+
+test "with no time, recruits are spread over the starts" {
+  pattern = Pattern.parse("XX..")
+  expect mended([1], [pattern], [[1, 0, 1, 0]], 0, 40).roster == [[11, 10, 11, 10]]
+  expect mended([1], [pattern], [[1, 0, 1, 0]], 0, 2).roster == [[2, 0, 2, 0]]
+  expect mended([1], [pattern], [[0, 0, 0, 0]], 0, 42).roster == [[11, 10, 11, 10]]
+}
+
+// The irregular pattern is the lighter, so an even spread over both would leave far more spare.
+test "a large intake comes close to the smallest largest spare, long before the cuts are done" {
+  patterns = ["XXXXXX.", "XX..X.X...X..X.XX...X..X...."].map(text => Pattern.parse(text))
+  now = patterns.map(pattern => pattern.days.map(_ => 0))
+  mending = mended([9, 7, 8, 9, 5, 6, 7], patterns, now, 200, 10_001)
+
+  // Ten days in 28 are worked, so no roster keeps every day below 3,564 to spare.
+  expect mending.goal.spare(mending.roster).all(spare => spare < 3600)
+}
