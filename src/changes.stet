@@ -7,6 +7,7 @@ pub spec fn answers(mending: Mending, request: Request, solution: Solution) -> B
   request.now is some(now)
     and mending.goal.now == now
     and mending.follows(request.patterns, request.hire, solution)
+    and if mending.goal.is_covered_by(now) { mending.goal.moved(mending.roster) == 0 }
 }
 
 // The harms that must never come of trusting a mended roster, in terms of what the planner entered.
@@ -16,6 +17,23 @@ pub proof fn mending_does_no_harm(request: Request, solution: Solution, mending:
 
   // Nobody is let go.
   claim if request.now is some(now) { size_of(mending.roster) >= size_of(now) }
+
+  // It takes every recruit who's coming, and counts on no others.
+  claim if request.now is some(now) and request.hire is some(hire) {
+    size_of(mending.roster) - size_of(now) == hire
+  }
+
+  // If the roster in use is never short, no start loses an officer.
+  claim if request.now is some(now) and every day: Size {
+    staffed(request.patterns, now, day) >= request.days[day % request.days.size].need
+  } {
+    every at, counts in now {
+      every first, count in counts { mending.roster[at][first] >= count }
+    }
+  } by {
+    prove mending.goal.is_covered_by(mending.goal.now)
+    goal.no_count_falls(mending.goal, mending.roster)
+  }
 
   // A planner who follows it is never short, on any day to come.
   claim every day: Size {

@@ -54,6 +54,16 @@ pub spec fn Goal.moves_at_least(self, count: Int) -> Bool {
   }
 }
 
+pub proof fn no_count_falls(goal: Goal, roster: [List<Int>]) {
+  require goal.moved(roster) == 0
+  claim every at, counts in goal.now {
+    every first, count in counts { count_at(roster, at, first) >= count }
+  } by {
+    prove every other in 0..goal.now.size { goal.moved_from(roster, other) >= 0 }
+    prove goal.moved_from(roster, at) == 0
+  }
+}
+
 // Every start of the first `count` patterns.
 pub spec fn places_of(patterns: [Pattern], count: Int) -> [Place] {
   claim every place in result {
