@@ -59,3 +59,15 @@ expect_line 'No roster of that size moves fewer.'
 "$PROGRAM" -p 31on19off23on27off --now "1000000000 $(needs 99 13 | tr '\n' ' ')" -t 0s \
   $(needs 100000 1000000000) > out
 expect_line 'and leaves 46,000 days short.'
+
+# The longest cycle again, with large counts on every start and the most recruits.
+"$PROGRAM" -p 31on19off23on27off --now "1000000000 $(needs 99 1000000000 | tr '\n' ' ')" \
+  --hire 1000000000 -t 0s $(needs 100000 1000000000) > out
+expect_line 'with 0 moved and 1,000,000,000 hired.'
+
+# The most recruits are placed exactly on two patterns, well within the usual limit.
+began=$(date +%s)
+"$PROGRAM" -p 5on2off --now 0 -p 4on4off --now 0 --hire 1000000000 17 13 15 19 14 16 11 > out
+seconds=$(($(date +%s) - began))
+[ "$seconds" -lt 5 ] || { echo "placing the recruits took $seconds s"; exit 1; }
+expect_line 'with 0 moved and 1,000,000,000 hired.'
