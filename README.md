@@ -1,6 +1,6 @@
 # Fewest Officers for Cover
 
-`cover` takes the officers needed on each day and the permitted duty patterns. It prints how many should start a pattern on each day, where the spare cover falls, and a lower bound that can be checked by hand. It can also mend the roster in use, by moving the fewest officers.
+`cover` takes the officers needed on each day and the permitted duty patterns. It prints how many should start a pattern on each day, where the spare cover falls, and a lower bound that can be checked by hand. It can also mend the roster in use, by moving the fewest officers, and place the recruits who are joining it.
 
     stet build -o tmp/cover
     tmp/cover -p 5on2off Mon=17 Tue=13 Wed=15 Thu=19 Fri=14 Sat=16 Sun=11
@@ -85,12 +85,26 @@ The opening paragraph and the counting argument still speak of the fewest office
     P1       5 Fri    4    3      -1
     P1       6 Sat    3    2      -1
 
-- **Nobody is let go.** The new roster's size is the number in use or the headcount, whichever is larger, and any extra officers are hired.
+- **Nobody is let go.** Without `--hire`, the new roster's size is the number in use or the headcount, whichever is larger, and any extra officers are hired.
 - **The fewest are moved,** to any start of any permitted pattern. That's the sum of how far each start's count falls. A tie goes to the smallest largest Spare, and then to the most officers on P1's first start, on its second, and so on.
 - **A new station** can give `--now 0`, to get the roster with the smallest largest Spare.
-- **The time limit covers everything,** and the search for the headcount gets half of it at most. If it runs out, the best roster found is printed, and ties may go unsettled without a word. Unless none can move fewer, the third line then gives a bound, as in `Time ran out. A roster of that size moves at least 1.` A roster in use that covers every day is always printed unchanged.
+- **The time limit covers everything,** and the search for the headcount gets half of it at most. If it runs out, the best roster found is printed, and ties may go unsettled without a word. Unless none can move fewer, the third line then gives a bound, as in `Time ran out. A roster of that size moves at least 1.` A roster in use that covers every day is always printed unchanged, apart from any recruits.
 
 A week's needs on one or two everyday patterns are usually mended in under a second, however many officers there are. If the headcount keeps a gap, its half of the time comes first. A few questions use all the time and keep a gap of a few moves, mostly with two patterns of two weeks or more, or an irregular one.
+
+## Saying how many recruits are joining
+If the intake is fixed, add `--hire N` to `--now`. N is a whole number from 0 to 1,000,000,000, and the new roster's size is the number in use plus N. A recruit may take any start of any permitted pattern, and doesn't count as moved.
+
+    tmp/cover -p 5on2off --now "4 3 4 3 4 3 3" --hire 2 Mon=17 Tue=13 Wed=15 Thu=19 Fri=14 Sat=16 Sun=11
+
+The roster is picked and the page is laid out as above. Here the two recruits mend Thursday:
+
+    The roster below has 26 officers, with 0 moved and 2 hired.
+
+- **`--hire 0` is a hiring freeze,** and **`--now 0 --hire 25`** lays out a new station of 25.
+- **If the roster in use covers every day,** everyone stays on their start and the recruits are added, however short the time.
+- **Too few recruits are refused,** since no page may leave a day short. The command exits with 2, and says how many officers it takes and how many recruits would be enough. If time runs out before a roster of that size is found or ruled out, the message says so instead.
+- **Irregular patterns can use all the time** on placing the recruits. The largest Spare may then not be the smallest, and the page doesn't say so.
 
 ## What's proved
 For any needs and patterns, once they've been read, and whenever the search is stopped:
@@ -99,7 +113,9 @@ For any needs and patterns, once they've been read, and whenever the search is s
 - **Drift brings a warning.** The opening paragraph ends with it under the three conditions above, with the right number of needs and of days in the cycle, and otherwise none is added. Without one, no need is moved to another weekday, unless a single need stands for every day.
 - **The roster's figures are right:** each pattern's picture and officers, and each day's starts, officers on duty, need and spare cover.
 - **The counting argument is right.** No team is smaller than its bound. Its table of weights has every weighted day, with the right need, points and total. Each start's points are right, and so are the figures in the "So …" sentence.
-- **A mended roster covers every day from then on, and lets nobody go.** Its size is the number in use or the headcount, whichever is larger.
+- **A mended roster covers every day from then on, and lets nobody go.** Its size is the number in use plus `--hire`, or without that, the number in use or the headcount, whichever is larger.
+- **Recruits move nobody in a roster that covers every day.** No start has fewer officers than before.
+- **The message about too few recruits is true.** It's only given for a size below the headcount. It says "it takes at least" only of a number that no team can go below, and the hiring that it calls enough makes up the headcount.
 - **The comparison is true of the two rosters:** their sizes, the numbers short, moved and hired, and the rows of short days and of changes.
 - **"No roster of that size moves fewer" is true.** Otherwise the page states a bound that's below the number moved, and that no covering roster of that size goes below.
 
@@ -115,7 +131,8 @@ The proofs say what's in a page if one is made, and not that one always is. For 
 - The answer in fractions, that the weights are short, and that they're the strongest possible once the equations are solved.
 - That the search closes the gap if it has time. The proofs would allow any roster that covers, with a bound of 0 and all the rest called a gap.
 - That mending reaches the fewest moves if it has time, and how it settles ties.
-- That a roster in use that covers counts as found, and so is printed unchanged.
+- That a roster in use that covers counts as found, and so is never refused, and is printed unchanged if nobody is hired.
+- That `--hire` is refused only for a size that can't cover, if there's time, and how recruits are spread if there isn't.
 
 The tests compare small problems with a brute-force model. src/skeptic.tests reworks the figures from the printed page alone, for searches that finish and for those that are stopped along the way.
 
@@ -125,4 +142,4 @@ The tests compare small problems with a brute-force model. src/skeptic.tests rew
 - src/search.stet branches toward whole people, with rosters from src/draft.stet and src/walk.stet. It can only rule a case out by showing a counting argument to src/cases.stet, which is proved to lose none.
 - src/staffing.stet groups the starts by pattern, and src/report.stet words the page. src/team.stet proves that a bound on the solver's rosters holds for any team.
 - src/goal.stet defines a mended roster and its moves, and src/formulation.stet writes that as inequalities. src/cutting.stet solves them in whole people, with fractions from src/corner.stet. Its cuts and its bound come from src/inequality.stet, which is proved to lose no roster.
-- src/mending.stet keeps the best roster found, and src/changes.stet words how it differs from the one in use.
+- src/mending.stet keeps the best roster found, and src/changes.stet words how it differs from the one in use, or why the recruits are too few.
