@@ -31,7 +31,6 @@ pub proof fn mending_does_no_harm(request: Request, solution: Solution, mending:
       every first, count in counts { mending.roster[at][first] >= count }
     }
   } by {
-    prove mending.goal.is_covered_by(mending.goal.now)
     goal.no_count_falls(mending.goal, mending.roster)
   }
 

@@ -60,7 +60,6 @@ pub proof fn no_count_falls(goal: Goal, roster: [List<Int>]) {
     every first, count in counts { count_at(roster, at, first) >= count }
   } by {
     prove every other in 0..goal.now.size { goal.moved_from(roster, other) >= 0 }
-    prove goal.moved_from(roster, at) == 0
   }
 }
 
