@@ -107,31 +107,34 @@ The roster is picked and the page is laid out as above. Here the two recruits me
 - **Irregular patterns can use all the time** on placing the recruits. The largest Spare may then not be the smallest, and the page doesn't say so.
 
 ## What's proved
-For any needs and patterns, once they've been read, and whenever the search is stopped:
-- **No day is short.** If officers start the patterns as the table of days says, every day from then on has its need, across the wrap. They're whole people, and add up to the headcount.
-- **The verdict is true.** The page opens with "the minimum" only if no smaller team covers the needs, whichever permitted patterns and first days its officers have. Otherwise it opens with a number that no team can go below, and the gap from there to the headcount. The note on the search rules out only headcounts below that number.
-- **Drift brings a warning.** The opening paragraph ends with it under the three conditions above, with the right number of needs and of days in the cycle, and otherwise none is added. Without one, no need is moved to another weekday, unless a single need stands for every day.
-- **The roster's figures are right:** each pattern's picture and officers, and each day's starts, officers on duty, need and spare cover.
+These hold for any question once it's been read, and whenever the search is stopped.
+
+- **No day is short,** in any round of the cycle, and officers are whole people. This takes everyone to be at their place in the pattern on day 1, so some begin partway through it. Phasing in a new roster isn't covered.
+- **The verdict is true.** The page opens with "the minimum" only if no smaller team covers the needs, whichever permitted patterns and first days its officers have. Otherwise it gives a number that no team can go below, and the gap from there to the headcount. The closing note on the search never rules out a team that could cover.
+- **The warning about drift is given just when its three conditions hold** (see "Using it"), with the right number of needs and of days in the cycle. Needs can still drift without it: five needs against `3on2off` make a cycle of five days and bring no warning, though each round begins on another weekday.
+- **The roster's figures are right:** each pattern's picture and officers, and each day's starts, officers on duty, need and spare cover. Without `--now`, the starts add up to the headcount.
 - **The counting argument is right.** No team is smaller than its bound. Its table of weights has every weighted day, with the right need, points and total. Each start's points are right, and so are the figures in the "So …" sentence.
-- **A mended roster covers every day from then on, and lets nobody go.** Its size is the number in use plus `--hire`, or without that, the number in use or the headcount, whichever is larger.
-- **Recruits move nobody in a roster that covers every day.** No start has fewer officers than before.
-- **The message about too few recruits is true.** It's only given for a size below the headcount. It says "it takes at least" only of a number that no team can go below, and the hiring that it calls enough makes up the headcount.
+
+With `--now`:
+- **Nobody is let go.** The new roster's size is the number in use plus `--hire`. Without `--hire`, it's the number in use or the headcount, whichever is larger.
+- **Nobody is moved if the roster in use covers every day,** with or without recruits. No start has fewer officers than before.
+- **Recruits are called too few only if the new size is below the headcount.** If the message says "it takes at least" some number, no smaller team covers the needs. The hiring that it calls enough would bring the roster up to the headcount.
 - **The comparison is true of the two rosters:** their sizes, the numbers short, moved and hired, and the rows of short days and of changes.
-- **"No roster of that size moves fewer" is true.** Otherwise the page states a bound that's below the number moved, and that no covering roster of that size goes below.
+- **"No roster of that size moves fewer" is true.** If the page says "moves at least" instead, no covering roster of that size moves fewer than that number.
 
-The proofs say what's in a page if one is made, and not that one always is. For the tables, they stop at the text of each cell. For the page as a whole, they say only how it opens.
+**Where the proofs stop.** They don't promise that a page is always made. They cover the verdict, the warning and the comparison as the page has them. For the tables, they cover the rosters that are found, and the figures in the cells that are made from a roster. That the right roster goes into the tables, and the tables onto the page, is only tested.
 
-**Checked on every run:** a roster is only kept once it passes a check that whole officers cover every day, and a case is only ruled out once its counting argument passes a check. A mended roster's size is checked too, and so is each sum behind the bound on the moves. The checks themselves are proved. If one ever failed, the command would stop and print no roster.
+**Checked on every run:** the solver isn't trusted. A roster is kept only after a check that it covers every day and, if it's mended, has the right size. Each step of reasoning that raises the bound on the headcount or on the moves is checked too. Those checks are proved, and the rules above rest on them. If one ever failed, the command would stop and print no roster.
 
 **Only tested:**
 - Reading the arguments, the size limits, the time limit and the exit codes.
-- Lining the cells up in columns, putting the sections together, and printing them.
-- The headings, the names of days and patterns, the total row of the table of days, the lists of weighted days worked, and the sentences above them.
+- Lining the cells up in columns, and printing the page.
+- The headings, the names of days and patterns, the total row of the table of days, the lists of weighted days worked, and the sentence that gives the most points an officer can earn.
 - That the cycle is the shortest one, and the words between the verdict and the warning.
 - The answer in fractions, that the weights are short, and that they're the strongest possible once the equations are solved.
 - That the search closes the gap if it has time. The proofs would allow any roster that covers, with a bound of 0 and all the rest called a gap.
 - That mending reaches the fewest moves if it has time, and how it settles ties.
-- That a roster in use that covers counts as found, and so is never refused, and is printed unchanged if nobody is hired.
+- That a roster in use that covers every day is never refused, and that nobody is hired for it unless `--hire` asks.
 - That `--hire` is refused only for a size that can't cover, if there's time, and how recruits are spread if there isn't.
 
 The tests compare small problems with a brute-force model. src/skeptic.tests reworks the figures from the printed page alone, for searches that finish and for those that are stopped along the way.
