@@ -32,6 +32,8 @@ const three_recruits_report: Str = embed "../test/three-recruits.out"
 const covers_with_recruits_report: Str = embed "../test/covers-with-recruits.out"
 const station_of_25_report: Str = embed "../test/station-of-25.out"
 const recruits_two_patterns_report: Str = embed "../test/recruits-two-patterns.out"
+const one_vacancy_report: Str = embed "../test/one-vacancy.out"
+const uneven_vacancy_report: Str = embed "../test/uneven-vacancy.out"
 
 test "the README's example" with scenarios {
   with_tool(() => {
@@ -351,6 +353,26 @@ test "recruits who mend the roster in use are enough, though the search has no t
     expect page.starts_with("5 officers")
     expect page.contains("The roster below has 5 officers, with 0 moved and 1 hired.")
   })
+}
+
+test "one vacancy takes one hire, even with no time" with scenarios {
+  with_tool(() => {
+    expect run_command(`-p 5on2off --now "100 100 100 100 100 100 99" -t 0s 500`)
+      == CommandResult { stdout: one_vacancy_report }
+    expect run_command(
+      `-p 5on2off --now "104 98 101 99 97 102 98" -t 0s 501 499 503 501 500 498 498`
+    ) == CommandResult { stdout: uneven_vacancy_report }
+  })
+}
+
+// A year of five on and two off, with six weeks' leave.
+fn year_with_leave() -> Text { "XXXXX..".repeat(46) + ".".repeat(42) }
+
+test "one vacancy in a year's pattern takes one hire" {
+  now = List.filled(363, 1) + [0]
+  page = page_for(Question { needs: [230], patterns: [year_with_leave()], now: [now] }, 0s)
+  expect page.starts_with("364 officers: the minimum, proved by counting.\n")
+  expect page.contains("The roster below has 364 officers, with 0 moved and 1 hired.")
 }
 
 fn page_for(question: Question, time_limit: Duration) -> Text {
