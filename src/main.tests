@@ -405,6 +405,30 @@ test "a mended page holds up wherever time runs out, with small counts or large"
   _ = moves_for(question, Duration.from_ms(rng.between(0, 1) * rng.below(200)))
 }
 
+// A station whose roster covers every day, with little or nothing to spare.
+fn random_station(edit rng: random.Rng, cycle: Int, most: Int) -> Question {
+  lengths: List<Int> = if rng.chance(0.5) { [cycle] } else { [cycle, cycle / 2] }
+  patterns = lengths.map(length => picture(random_pattern(edit rng, length).days))
+  now = lengths.map(length => List.filled_by(length, _ => rng.between(1, most)))
+  station = Question { needs: [], patterns, now }
+  needs = List.filled_by(cycle, day => station.on_duty(now, day) - Int(rng.chance(0.2)))
+  Question { ..station, needs }
+}
+
+test "vacancies bring no needless hire, wherever time runs out" (seed: u64)
+    with Clock = FakeClock { step: 1 } {
+  var rng = random.new(seed)
+  (cycle, most) = (2 * rng.between(1, 6), [3, 100, 50_000_000][rng.below(3)])
+  var question = random_station(edit rng, cycle, most)
+  for _ in 0..[1, 1, 2, 20][rng.below(4)] {
+    edit counts = question.now[rng.below(question.now.size)]
+    start = rng.below(counts.size)
+    if counts[start] > 0 { counts[start] -= 1 }
+  }
+
+  _ = moves_for(question, Duration.from_ms(rng.between(0, 1) * rng.below(300)))
+}
+
 test "the page has the slow model's roster, or a bound that the model can't beat" (seed: u64)
     with Clock = FakeClock { step: 1 } {
   var rng = random.new(seed)

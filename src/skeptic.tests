@@ -97,6 +97,8 @@ fn rework_changes(
     expect moved == 0 and hired == (question.hire else 0) and headcount <= size_now
   }
 
+  if question.hire is none and hired > 0 { expect_hires_needed(question, cycle, roster, hired) }
+
   [before, after, verdict] = sections[0].lines() else panic("not three lines")
   short_days = (short.size - 1).with_noun("day")
   expect before == "The roster in use has {officers(size_now)}, and leaves {short_days} short."
@@ -110,6 +112,19 @@ fn rework_changes(
   expect verdict == "Time ran out. A roster of that size moves at least {at_least.with_commas()}."
   expect 0 <= at_least < moved
   Moves { roster, moved, at_least }
+}
+
+// Tries striking each officer off the new roster, and adding one to each start of the one in use.
+fn expect_hires_needed(question: Question, cycle: Int, roster: [List<Int>], hired: Int) {
+  for at, counts in roster {
+    for first_day, count in counts {
+      var fewer = copy roster, one_more = copy question.now
+      fewer[at][first_day] -= 1
+      one_more[at][first_day] += 1
+      expect count == 0 or not question.is_covered_by(fewer, cycle)
+      expect hired == 1 or not question.is_covered_by(one_more, cycle)
+    }
+  }
 }
 
 // Checks that the opening ends with the warning if that's due, and returns the other lines.
@@ -273,7 +288,15 @@ fn Question.lines_up_after(self, days: Int) -> Bool {
   days % @needs.size == 0 and @patterns.all(drawn => days % drawn.size == 0)
 }
 
-fn Question.on_duty(self, starting: [List<Int>], day: Int) -> Int {
+fn Question.is_covered_by(self, starting: [List<Int>], cycle: Int) -> Bool {
+  for day in 0..cycle {
+    if @on_duty(starting, day) < @need_on(day) { return false }
+  }
+
+  true
+}
+
+pub fn Question.on_duty(self, starting: [List<Int>], day: Int) -> Int {
   var total = 0
   for at, drawn in @patterns {
     for first_day, count in starting[at] {
