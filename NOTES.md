@@ -15,7 +15,7 @@
 9. "No roster of that size moves fewer" is printed only when it's true. Otherwise no covering roster of that size moves fewer than the bound that's stated.
 10. However short the time, a roster in use that covers every day is printed unchanged, apart from any recruits that `--hire` adds, and the headcount is no more than its size. So recruits never cause a move in it.
 11. With `--hire N`, a roster that's printed has the number in use plus N. That size is called too small only when no roster of it covers the needs.
-12. Without `--hire`, every page is as it was before there was such an option.
+12. Without `--hire`, however short the time, a page that hires has no officer who could be struck off, and a vacancy that one hire mends never takes more.
 
 ## Other rules
 - A need is at most 1,000,000,000, so that every headcount fits in 64 bits.
@@ -30,6 +30,7 @@
 - Without `--now`, if two starts work the same days, the officers go to the earlier pattern and day. With it they count separately, even if a pattern is given twice.
 - Without `--now`, of several rosters with the same headcount, the first that's found is printed, with no attempt to even out the spare cover. A run that finishes in time always prints the same one.
 - With `--now`, the new roster's size is the number in use or the headcount, whichever is larger, unless `--hire` sets it. It moves the fewest, then has the smallest largest Spare, and then has the most officers on the earliest starts.
+- Without `--hire`, if mending comes on a smaller roster that hires fewer, its size becomes the headcount, and mending goes on at that size.
 - Only spaces separate the counts in `--now`, and there may be any number of them. A tab or a line break is refused.
 - A count in `--now` that can't be read is reported ahead of a mistake in the needs, since the shell makes needs of the rest of `--now 4, 3, 4`.
 - The N of `--hire` is digits alone, with no spaces around it. A mistake in it is reported ahead of one in the needs. If it's given twice, the last one counts, as with `--time-limit`.

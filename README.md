@@ -86,6 +86,7 @@ The opening paragraph and the counting argument still speak of the fewest office
     P1       6 Sat    3    2      -1
 
 - **Nobody is let go.** Without `--hire`, the new roster's size is the number in use or the headcount, whichever is larger, and any extra officers are hired.
+- **No hire is needless,** however short the time. If the page hires anyone without `--hire`, taking one officer off any start would leave a day short. If one more officer would mend the roster in use, at most one is hired. The opening paragraph's headcount and gap follow any smaller roster that mending finds.
 - **The fewest are moved,** to any start of any permitted pattern. That's the sum of how far each start's count falls. A tie goes to the smallest largest Spare, and then to the most officers on P1's first start, on its second, and so on.
 - **A new station** can give `--now 0`, to get the roster with the smallest largest Spare.
 - **The time limit covers everything,** and the search for the headcount gets half of it at most. If it runs out, the best roster found is printed, and ties may go unsettled without a word. Unless none can move fewer, the third line then gives a bound, as in `Time ran out. A roster of that size moves at least 1.` A roster in use that covers every day is always printed unchanged, apart from any recruits.

@@ -37,6 +37,7 @@ pub fn Draft.add(edit self, start: Size, count: Int) {
   for day in @days_worked[start] { @spare[day] += count }
 }
 
+// A start that works every short day is always the first choice, so one vacancy takes one officer.
 fn Draft.fill(edit self) {
   while @spare.find_min_by(spare => spare) is some(worst) and @spare[worst] < 0 {
     best = @workers[worst].max_by(start => @days_worked[start].count(day => @spare[day] < 0))

@@ -34,6 +34,17 @@ pub spec fn Goal.is_met_by(self, roster: [List<Int>]) -> Bool {
   @is_covered_by(roster) and size_of(roster) == @size
 }
 
+// Hires may be struck off, but the officers in use and a fixed intake are kept.
+pub fn Goal.smallest_size(self) -> Int {
+  if @is_intake_fixed { @size } else { count_officers(@now) }
+}
+
+// It's the same goal, but may have fewer hires.
+pub spec fn Goal.is_cut_from(self, largest: Goal) -> Bool {
+  self == Goal { ..largest, size: @size }
+    and (@size == largest.size or (not @is_intake_fixed and size_of(@now) <= @size < largest.size))
+}
+
 // The sum, over every pattern and start, of how far its count falls.
 pub spec fn Goal.moved(self, roster: [List<Int>]) -> Int {
   range_list(0, @now.size).sum(at => @moved_from(roster, at))

@@ -55,6 +55,12 @@ fn answer(options: Options) -> Text {
 
   mending =
     mend(request.patterns, now, solution, () => has_passed(options.time_limit, began), request.hire)
+
+  // If mending struck off hires, the headcount follows.
+  if mending.goal.size < solution.headcount() {
+    solution.offer(by_start(problem, request.patterns, mending.roster))
+  }
+
   report(request, solution, mending)
 }
 

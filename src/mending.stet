@@ -17,8 +17,10 @@ pub type Mending {
   claim is_laid_out_for(@goal.patterns, @goal.now)
   claim @goal.is_met_by(@roster)
   claim @goal.moves_at_least(@lower_bound)
-  claim every method { @goal == old @goal }
-  claim every method { @goal.moved(@roster) <= old @goal.moved(@roster) }
+  claim every method { @goal.is_cut_from(old @goal) }
+  claim every method {
+    if @goal.size == old @goal.size { @goal.moved(@roster) <= old @goal.moved(@roster) }
+  }
 
 // It's for the same needs and patterns, and nobody is let go or hired without cause.
 pub spec fn Mending.follows(self, patterns: [Pattern], hire: Size?, solution: Solution) -> Bool {
@@ -32,7 +34,8 @@ pub spec fn Mending.follows(self, patterns: [Pattern], hire: Size?, solution: So
       }
 }
 
-// `should_stop` is asked between steps of the work. With no `hire`, it hires as few as it can.
+// `should_stop` is asked between steps of the work. With no `hire`, it hires as few as it can, so
+// the new roster may be smaller than the solution's.
 pub fn mend(
   patterns: [Pattern],
   now: [List<Int>],
@@ -42,37 +45,39 @@ pub fn mend(
 ) -> Mending {
   proved require is_laid_out_for(patterns, now)
   proved require if hire is some(recruits) { size_of(now) + recruits >= solution.roster.sum() }
-  claim result.goal.now == now and result.follows(patterns, hire, solution)
+  claim result.goal.is_cut_from(largest_goal(patterns, now, solution, hire))
   claim if result.goal.is_met_by(now) { result.roster == now }
   claim if result.goal.is_covered_by(now) { result.goal.moved(result.roster) == 0 }
 
-  size_now = count_officers(now)
-  size = size_now + (hire else max(solution.headcount() - size_now, 0))
-  goal = Goal {
-    needs: solution.problem.needs,
-    patterns,
-    now,
-    size,
-    is_intake_fixed: hire is not none,
-  }
-
-  if goal.accepts(now) { return Mending(goal, now) }
+  goal = largest_goal(patterns, now, solution, hire)
+  if Goal { ..goal, size: goal.smallest_size() }.accepts(now) { return Mending(goal, now) }
 
   // Decent rosters come first, in case there's no time to solve anything.
-  var mending = Mending(goal, first_roster(goal, solution))
   var walk = Walk(Draft(shortened(goal)))
+  var mending = Mending(goal, first_roster(goal, solution, edit walk))
   mending.round(edit walk, flat(now), should_stop)
-  if not should_stop() { mending.improve(edit walk, should_stop) }
+  while not should_stop() {
+    size = mending.goal.size
+    mending.improve(edit walk, should_stop)
+    if mending.goal.size == size { break }
+  }
+
   mending
 }
 
+fn largest_goal(patterns: [Pattern], now: [List<Int>], solution: Solution, hire: Size?) -> Goal {
+  size_now = count_officers(now)
+  size = size_now + (hire else max(solution.headcount() - size_now, 0))
+  Goal { needs: solution.problem.needs, patterns, now, size, is_intake_fixed: hire is not none }
+}
+
 // If the roster in use covers every day, the recruits just join it.
-fn first_roster(goal: Goal, solution: Solution) -> List<List<Int>> {
+fn first_roster(goal: Goal, solution: Solution, edit walk: Walk) -> List<List<Int>> {
   proved require is_laid_out_for(goal.patterns, goal.now), goal.size >= size_of(goal.now)
   claim if goal.is_covered_by(goal.now) { goal.moved(result) == 0 }
 
   if goal.spare(goal.now).any(spare => spare < 0) {
-    return topped_up(goal, flat(starters(goal.patterns, solution)))
+    return fitted(goal, edit walk, flat(starters(goal.patterns, solution)))
   }
 
   var roster = goal.now
@@ -80,63 +85,80 @@ fn first_roster(goal: Goal, solution: Solution) -> List<List<Int>> {
   roster
 }
 
-fn Mending.new(goal: Goal, roster: [List<Int>]) -> Mending {
-  proved require is_laid_out_for(goal.patterns, goal.now)
-  claim result.goal == goal and result.roster == roster
+// If the roster hires fewer than `largest` allows, the goal shrinks to its size.
+fn Mending.new(largest: Goal, roster: [List<Int>]) -> Mending {
+  proved require is_laid_out_for(largest.patterns, largest.now)
+  claim result.goal.is_cut_from(largest) and result.roster == roster
 
-  if not goal.accepts(roster) { panic("the first roster doesn't meet the goal") }
+  goal = Goal { ..largest, size: count_officers(roster) }
+  if not (largest.smallest_size() <= goal.size <= largest.size and goal.accepts(roster)) {
+    panic("a proposed roster doesn't meet the goal")
+  }
+
   Mending { goal, roster, lower_bound: 0 }
 }
 
+// Ends early if a smaller roster turns up, since the inequalities are for just one size.
 fn Mending.improve(edit self, edit walk: Walk, should_stop: fn() -> Bool) {
+  size = @goal.size
   var cutting = formulate(@goal)
-  loop {
+  while @goal.size == size {
     // Every roster stays among the solver's points, so its bound is a bound on the moves.
-    invariant @goal == old @goal and stands_for(cutting.given, @goal)
+    invariant @goal.is_cut_from(old @goal) and stands_for(cutting.given, old @goal)
 
     is_solved = cutting.solve(should_stop)
     @lower_bound = cutting.lower_bound()
     if not is_solved { return }
     counts = counts_at(cutting.rounded_point())
-    if not cutting.cut(should_stop) { return @offer(topped_up(@goal, counts)) }
+    if not cutting.cut(should_stop) { return @offer(fitted(@goal, edit walk, counts)) }
     @round(edit walk, counts, should_stop)
   }
 }
 
 fn Mending.round(edit self, edit walk: Walk, rough: [Int], should_stop: fn() -> Bool) {
   if walk.find_near(rough, @goal.size, should_stop) is some(counts) {
-    @offer(topped_up(@goal, counts, rough))
+    @offer(fitted(@goal, edit walk, counts, rough))
   }
 }
 
 // Keeps the roster if it's the best so far.
 fn Mending.offer(edit self, roster: [List<Int>]) {
   if rank(@goal, roster) >= rank(@goal, @roster) { return }
-  if not @goal.accepts(roster) { panic("a proposed roster doesn't meet the goal") }
-  @roster = roster
+  better = Mending(@goal, roster)
+
+  // The bound on the moves is for just one size.
+  if better.goal.size == @goal.size { @roster = roster } else { self = better }
 }
 
-// The lower rank is preferred.
-fn rank(goal: Goal, roster: [List<Int>]) -> (Int, Int, List<Int>) {
-  claim result.0 == goal.moved(roster)
+// The lower rank is preferred, so hiring fewer comes before moving fewer.
+fn rank(goal: Goal, roster: [List<Int>]) -> (Int, Int, Int, List<Int>) {
+  claim result.0 == size_of(roster) and result.1 == goal.moved(roster)
 
   largest_spare = goal.spare(roster).max() else panic("a cycle has a day")
-  (goal.count_moved(roster), largest_spare, flat(roster).map(count => -count))
+  (
+    count_officers(roster),
+    goal.count_moved(roster),
+    largest_spare,
+    flat(roster).map(count => -count),
+  )
 }
 
-// Makes a roster of the goal's size from one that's no larger. The extra officers stay where they
-// are now, as far as they can. A fixed intake may leave many more, who go where `rough` has them
-// and are otherwise spread over every start.
-fn topped_up(goal: Goal, take counts: List<Int>, rough: [Int] = []) -> List<List<Int>> {
-  raise_toward(edit counts, flat(goal.now), goal.size)
-  if goal.is_intake_fixed {
-    raise_toward(edit counts, rough, goal.size)
-    (extra, starts) = (goal.size - counts.sum(), counts.size)
-    for start in 0..starts {
-      counts[start] += (extra * (start + 1)).ceil_div(starts) - (extra * start).ceil_div(starts)
-    }
-  } else {
-    counts[0] += goal.size - counts.sum()
+// Makes a roster that hires nobody needlessly and lets nobody go, from counts that cover. The extra
+// officers stay where they are now, as far as they can. A fixed intake may leave many more, who go
+// where `rough` has them and are otherwise spread over every start.
+fn fitted(
+  goal: Goal,
+  edit walk: Walk,
+  take counts: List<Int>,
+  rough: [Int] = [],
+) -> List<List<Int>> {
+  if counts.sum() > goal.smallest_size() { counts = walk.trimmed(counts) }
+  size = max(counts.sum(), goal.smallest_size())
+  raise_toward(edit counts, flat(goal.now), size)
+  raise_toward(edit counts, rough, size)
+  (extra, starts) = (size - counts.sum(), counts.size)
+  for start in 0..starts {
+    counts[start] += (extra * (start + 1)).ceil_div(starts) - (extra * start).ceil_div(starts)
   }
 
   var roster = List<List<Int>>(), first = 0

@@ -98,6 +98,15 @@ pub fn solve(problem: Problem, should_stop: fn() -> Bool, in_use: List<Int>? = n
   }
 }
 
+// Keeps the roster if it's the best so far.
+pub fn Solution.offer(edit self, roster: [Int]) {
+  claim @roster.sum() == min(old @roster.sum(), roster.sum())
+
+  if roster.sum() >= @headcount() { return }
+  if not @problem.accepts(roster) { panic("a proposed roster leaves a day short") }
+  @roster = roster
+}
+
 // If `size` is in the gap, walks from `rough` until it has a roster that small. The first step is
 // always taken.
 pub fn Solution.reach_for(edit self, size: Int, rough: [Int], should_stop: fn() -> Bool) {
@@ -106,11 +115,7 @@ pub fn Solution.reach_for(edit self, size: Int, rough: [Int], should_stop: fn() 
   draft.complete(rough)
   var walk = Walk(draft)
   loop {
-    if walk.step() is some(roster) and roster.sum() < @headcount() {
-      if not @problem.accepts(roster) { panic("a proposed roster leaves a day short") }
-      @roster = roster
-    }
-
+    if walk.step() is some(roster) { @offer(roster) }
     if @headcount() <= size or should_stop() { return }
   }
 }

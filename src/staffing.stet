@@ -99,17 +99,21 @@ pub fn starters(patterns: [Pattern], solution: Solution) -> List<List<Int>> {
 
 // The other way round from `starters`. Starts that work the same days share a count.
 pub fn by_start(problem: Problem, patterns: [Pattern], counts: [List<Int>]) -> List<Int> {
+  claim result.sum() == counts.sum(starting => starting.sum())
+
   length = problem.needs.size
-  var totals = Map<List<Bool>, Int>()
-  for at, pattern in patterns {
-    for day, count in counts[at] {
-      totals.get_or_insert(Start { pattern: copy pattern, day }.duties(length), 0) += count
+  var positions = Map<List<Bool>, Size>(), roster = List.filled(problem.starts.size, 0)
+  for position, start in problem.starts { positions[start.duties(length)] = position }
+  for at, starting in counts {
+    for day, count in starting {
+      if count == 0 { continue }
+      duties = Start { pattern: copy patterns[at], day }.duties(length)
+      position = positions.get(duties) else panic("a start isn't permitted")
+      roster[position] += count
     }
   }
 
-  problem.starts.map(
-    start => totals.get(start.duties(length)) else panic("a start isn't permitted")
-  )
+  roster
 }
 
 // For each start, the position of its pattern.

@@ -21,6 +21,12 @@ pub fn Walk.catch_up(edit self, roster: [Int]) {
   if roster.sum() <= @draft.roster.sum() { @draft.complete(roster) }
 }
 
+// Strikes officers off a roster that covers, until no more can be.
+pub fn Walk.trimmed(edit self, roster: [Int]) -> List<Int> {
+  @draft.complete(roster)
+  @draft.roster
+}
+
 // Returns a roster of at most `size` officers that's close to `rough`, if one turns up in time. The
 // first step is always taken.
 pub fn Walk.find_near(edit self, rough: [Int], size: Int, should_stop: fn() -> Bool) -> List<Int>? {
