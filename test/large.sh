@@ -55,6 +55,12 @@ seconds=$(($(date +%s) - began))
 [ "$seconds" -lt 5 ] || { echo "mending a week took $seconds s"; exit 1; }
 expect_line 'No roster of that size moves fewer.'
 
+# A year with six weeks' leave keeps a gap at the usual limit, but moving is enough to cover it.
+year=$(printf '5on2off%.0s' $(seq 45))5on44off
+"$PROGRAM" -p "$year" --now "$(printf '1 1 0 1 1 1 0 %.0s' $(seq 52))" \
+  170 130 150 190 140 160 110 > out
+expect_line 'moved and 0 hired.'
+
 # The longest cycle and the largest needs, with the largest count all on one start.
 "$PROGRAM" -p 31on19off23on27off --now "1000000000 $(needs 99 13 | tr '\n' ' ')" -t 0s \
   $(needs 100000 1000000000) > out
