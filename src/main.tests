@@ -429,6 +429,28 @@ test "vacancies bring no needless hire, wherever time runs out" (seed: u64)
   _ = moves_for(question, Duration.from_ms(rng.between(0, 1) * rng.below(300)))
 }
 
+test "it hires no more than a much shorter run with --hire shows to be enough" (seed: u64)
+    with Clock = FakeClock { step: 1 } {
+  var rng = random.new(seed)
+  (cycle, most) = (2 * rng.between(5, 14), [3, 30][rng.below(2)])
+  var question = random_station(edit rng, cycle, most)
+
+  // A few officers have strayed to another start, or have left.
+  edit counts = question.now[0]
+  for _ in 0..rng.between(1, 5) {
+    from = rng.below(cycle)
+    if counts[from] == 0 { continue }
+    counts[from] -= 1
+    if rng.chance(0.8) { counts[rng.below(cycle)] += 1 }
+  }
+
+  size = moves_for(question, 400ms).roster.sum(starting => starting.sum())
+  hired = size - question.now.sum(starting => starting.sum())
+  if hired > 0 {
+    expect page_for(Question { ..question, hire: hired - 1 }, 100ms) fails Mistake { .. }
+  }
+}
+
 test "the page has the slow model's roster, or a bound that the model can't beat" (seed: u64)
     with Clock = FakeClock { step: 1 } {
   var rng = random.new(seed)
