@@ -30,6 +30,7 @@
 - Without `--now`, if two starts work the same days, the officers go to the earlier pattern and day. With it they count separately, even if a pattern is given twice.
 - Without `--now`, of several rosters with the same headcount, the first that's found is printed, with no attempt to even out the spare cover. A run that finishes in time always prints the same one.
 - With `--now`, the new roster's size is the number in use or the headcount, whichever is larger, unless `--hire` sets it. It moves the fewest, then has the smallest largest Spare, and then has the most officers on the earliest starts.
+- Without `--hire`, if the headcount keeps a gap and would mean hiring, the time up to three quarters of the limit goes on looking for a smaller roster, starting from the one in use. The last quarter is kept for the moves.
 - Without `--hire`, if mending comes on a smaller roster that hires fewer, its size becomes the headcount, and mending goes on at that size.
 - Only spaces separate the counts in `--now`, and there may be any number of them. A tab or a line break is refused.
 - A count in `--now` that can't be read is reported ahead of a mistake in the needs, since the shell makes needs of the rest of `--now 4, 3, 4`.

@@ -89,9 +89,9 @@ The opening paragraph and the counting argument still speak of the fewest office
 - **No hire is needless,** however short the time. If the page hires anyone without `--hire`, taking one officer off any start would leave a day short. If one more officer would mend the roster in use, at most one is hired. The opening paragraph's headcount and gap follow any smaller roster that mending finds.
 - **The fewest are moved,** to any start of any permitted pattern. That's the sum of how far each start's count falls. A tie goes to the smallest largest Spare, and then to the most officers on P1's first start, on its second, and so on.
 - **A new station** can give `--now 0`, to get the roster with the smallest largest Spare.
-- **The time limit covers everything,** and the search for the headcount gets half of it at most. If it runs out, the best roster found is printed, and ties may go unsettled without a word. Unless none can move fewer, the third line then gives a bound, as in `Time ran out. A roster of that size moves at least 1.` A roster in use that covers every day is always printed unchanged, apart from any recruits.
+- **The time limit covers everything,** and the search for the headcount gets half of it at most. Hiring fewer comes before moving fewer, so if a gap remains and there would be hires, up to another quarter goes on looking for a smaller roster near the one in use. If time runs out, the best roster found is printed, and ties may go unsettled without a word. Unless none can move fewer, the third line then gives a bound, as in `Time ran out. A roster of that size moves at least 1.` A roster in use that covers every day is always printed unchanged, apart from any recruits.
 
-A week's needs on one or two everyday patterns are usually mended in under a second, however many officers there are. If the headcount keeps a gap, its half of the time comes first. A few questions use all the time and keep a gap of a few moves, mostly with two patterns of two weeks or more, or an irregular one.
+A week's needs on one or two everyday patterns are usually mended in under a second, however many officers there are. If the headcount keeps a gap, its share of the time comes first. A few questions use all the time and keep a gap of a few moves, mostly with two patterns of two weeks or more, or an irregular one.
 
 ## Saying how many recruits are joining
 If the intake is fixed, add `--hire N` to `--now`. N is a whole number from 0 to 1,000,000,000, and the new roster's size is the number in use plus N. A recruit may take any start of any permitted pattern, and doesn't count as moved.

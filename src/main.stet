@@ -46,11 +46,16 @@ fn answer(options: Options) -> Text {
 
   in_use = by_start(problem, request.patterns, now)
   var solution = search.solve(problem, () => has_passed(options.time_limit / 2, began), in_use)
+
+  // The roster in use may be nearer to covering with so few than anything that the search found.
+  size_now = count_officers(now)
   if request.hire is some(hire) {
-    // The roster in use may be nearer to covering with so few than anything that the search found.
-    size_now = count_officers(now)
     solution.reach_for(size_now + hire, in_use, () => has_passed(options.time_limit, began))
     if too_few(size_now, hire, solution) is some(message) { fail Mistake { message } }
+  } else {
+    // So few may be impossible, and the last quarter of the time is kept for the moves.
+    fewest = max(size_now, solution.lower_bound)
+    solution.reach_for(fewest, in_use, () => has_passed(options.time_limit / 4 * 3, began))
   }
 
   mending =

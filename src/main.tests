@@ -543,6 +543,17 @@ test "with a roster in use, the search for the headcount gets half the time"
   expect time_limit / 2 <= Clock.monotonic() - began <= time_limit / 2 + 10ms
 }
 
+test "hiring fewer gets another quarter of the time, and the moves get the rest"
+    with Clock = FakeClock { step: 1 } {
+  began = Clock.monotonic()
+
+  // It takes 71 officers, but 70 can't be ruled out in time.
+  question = Question { needs: [35], patterns: [odd_pattern], now: [List.filled(28, 2)] }
+  moves = moves_for(question, 8s)
+  expect 6s <= Clock.monotonic() - began < 8s
+  expect moves.roster[0].sum() == 71 and moves.at_least == moves.moved
+}
+
 test "mending stops at the time limit" with Clock = FakeClock { step: 1 } {
   time_limit = each(20ms, 150ms)
   began = Clock.monotonic()
