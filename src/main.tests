@@ -34,6 +34,7 @@ const station_of_25_report: Str = embed "../test/station-of-25.out"
 const recruits_two_patterns_report: Str = embed "../test/recruits-two-patterns.out"
 const one_vacancy_report: Str = embed "../test/one-vacancy.out"
 const uneven_vacancy_report: Str = embed "../test/uneven-vacancy.out"
+const mixed_names_report: Str = embed "../test/mixed-names.out"
 
 test "the README's example" with scenarios {
   with_tool(() => {
@@ -158,6 +159,30 @@ test "needs that fill the cycle, or are whole weeks, bring no warning" with scen
   with_tool(() => {
     expect run_command("-p 2on2off 1 2 2 1") == CommandResult { stdout: four_needs_report }
     expect run_command("-p 1on1off 3 3 3 3 3 0 0") == CommandResult { stdout: whole_week_report }
+  })
+}
+
+fn order_refusal(first: Str, second: Str) -> CommandResult {
+  refusal(
+    "\"{first}\" is followed by \"{second}\", which isn't the next day: "
+      + "list the weekdays in order, and give 0 for a day that needs nobody"
+  )
+}
+
+test "weekdays that are out of order are refused" with scenarios {
+  with_tool(() => {
+    expect run_command("-p 5on2off Fri=14 Mon=17 Sat=16 Sun=11 Thu=19 Tue=13 Wed=15")
+      == order_refusal("Fri", "Mon")
+    expect run_command("-p 5on2off monday=5 WEDNESDAY=5 Friday=5")
+      == order_refusal("monday", "WEDNESDAY")
+  })
+}
+
+test "a week may begin on any day, and other names are just labels" with scenarios {
+  with_tool(() => {
+    expect run_command(
+      `-p 5on2off --now "3 3 4 3 4 3 4" Saturday=16 SUN=11 mon=17 Tues=13 Wed=15 Market=19 Fri=14`
+    ) == CommandResult { stdout: mixed_names_report }
   })
 }
 
