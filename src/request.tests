@@ -1,3 +1,5 @@
+import random
+
 test "a day may have a name, which repeats with its need" {
   request = Request.parse(["Mon=17", "0", "=1000000000"], ["X."])
   expect request.problem().needs == [17, 0, 1_000_000_000, 17, 0, 1_000_000_000]
@@ -67,6 +69,50 @@ test "a comma is refused by name, wherever it stands and whatever else is wrong"
     + "so leave it out, or give each pattern its own -p"
   expect mistake_in(["1"], ["X.", written]) == message
   expect mistake_in(needs, [written]) == message
+}
+
+const week: List<Text> = [
+  "monday", "tuesday", "wednesday", "thursday", "friday", "saturday", "sunday",
+]
+
+const labels: List<Text> = [
+  "", "Tues", "Thurs", "Mo", "Mon-Fri", "Mondays", "Sun.", " Sat", "Fri 8",
+]
+
+fn random_spelling(edit rng: random.Rng, weekday: Int) -> Text {
+  word = if rng.chance(0.5) { week[weekday][..3] } else { week[weekday][..] }
+  var spelled = ""
+  for letter in word.bytes {
+    spelled.push_char(Char(if rng.chance(0.5) { letter.upper_ascii() } else { letter }))
+  }
+
+  spelled
+}
+
+test "needs are refused just when neighbouring weekdays are out of order, by the first such pair" (
+  seed: u64,
+) {
+  var rng = random.new(seed), weekday = rng.below(7)
+  var needs = List<Text>(), before: Text? = none, first_pair: Text? = none
+  for _ in 0..rng.between(1, 16) {
+    step = if rng.chance(0.85) { 1 } else { rng.below(7) }
+    weekday = (weekday + step) % 7
+    if rng.chance(0.2) {
+      needs.push(if rng.chance(0.3) { "1" } else { "{labels[rng.below(labels.size)]}=1" })
+      before = none
+      continue
+    }
+
+    name = random_spelling(edit rng, weekday)
+    if first_pair is none and step != 1 and before is some(earlier) {
+      first_pair = "\"{earlier}\" is followed by \"{name}\""
+    }
+
+    needs.push("{name}={rng.below(2)}")
+    before = name
+  }
+
+  expect mistake_in(needs, ["X."]).map(message => "{message.cut(',').0}") == first_pair
 }
 
 test "needs and patterns are both required" {
