@@ -16,6 +16,7 @@
 10. However short the time, a roster in use that covers every day is printed unchanged, apart from any recruits that `--hire` adds, and the headcount is no more than its size. So recruits never cause a move in it.
 11. With `--hire N`, a roster that's printed has the number in use plus N. That size is called too small only when no roster of it covers the needs.
 12. Without `--hire`, however short the time, a page that hires has no officer who could be struck off, and a vacancy that one hire mends never takes more.
+13. No page is printed for neighbouring weekdays that are out of order.
 
 ## Other rules
 - A need is at most 1,000,000,000, so that every headcount fits in 64 bits.
@@ -26,6 +27,7 @@
 - A comma in a pattern is reported ahead of any other mistake in the needs or the patterns, since the shell makes a need of the second half of `-p 5on2off, 4on3off`.
 - Needs are separated by spaces. A comma is refused, since `1,200` could be one day or two.
 - A day's name can't look like a list of needs. So it has no `,`, `;`, `|` or `=`, and doesn't begin with a number and a space: `"8 Jan=5"` is refused, since it can't be told from the two days of `"8 Sat=5"`, while `"Jan 8=5"` and `8-Jan=5` are fine.
+- Weekdays that are out of order are reported after any need that can't be read. A name with a space around it, as in `"Mon =5"`, isn't a weekday.
 - A control character in a day's name is shown as U+FFFD, so that it can't break a table.
 - Without `--now`, if two starts work the same days, the officers go to the earlier pattern and day. With it they count separately, even if a pattern is given twice.
 - Without `--now`, of several rosters with the same headcount, the first that's found is printed, with no attempt to even out the spare cover. A run that finishes in time always prints the same one.

@@ -48,6 +48,8 @@ That prints:
 
 ## Using it
 - **Needs** are whole numbers, one argument for each day, with or without a name: `17` or `Mon=17`.
+- **Weekdays go in order.** A weekday is a whole name that's an English weekday, in full or as its first three letters, in any capitals. Where two needs side by side are both weekdays, the second must be the day after the first, or the command exits with 2. So give 0 for a day that needs nobody. Monday follows Sunday, and the last need isn't compared with the first.
+- **Every other name is a label for one day,** such as `Tues` or `Mon-Fri`. So `Mon-Fri=10` is a single need, which repeats on every day, weekends too.
 - **A pattern** is runs of days, as in `5on2off` or `"2 on 2 off 3 on 2 off 2 on 3 off"`, or a picture, as in `XXXXX..`. Repeat `-p` to permit several. A pattern can't hold a comma, since that could join runs or separate patterns.
 - **Needs and patterns repeat** until they line up, so four on and four off against a week makes a cycle of 56 days. An officer who starts late in the cycle is also on duty at its beginning, from the round before.
 - **Needs that aren't whole weeks drift.** Against a weekly pattern, five needs or 365 would each fall on every weekday in turn, which can take more officers. So give whole weeks, with 0 for a day that needs nobody. The page's opening paragraph ends with a warning if there's more than one need, their number isn't a multiple of 7, and the cycle is longer than their list. Days' names and the needs' values play no part in that, and the warning changes no figure or exit code.

@@ -58,6 +58,7 @@ pub fn Request.parse(
   }
 
   days = needs.map(text => parse_day(text))
+  check_order(days)
   permitted = patterns.map(text => parse_pattern(text))
   if now.is_empty() {
     return Request { days, patterns: permitted, now: none, hire: none }
@@ -130,6 +131,33 @@ const list_marks = ascii_set(",;|")
 fn could_list_days(text: Str) -> Bool {
   if text.find_in(list_marks) is not none { return true }
   unicode.words(text) is [first, _, ..] and first.bytes.all(byte => byte.is_digit())
+}
+
+const weekdays: List<Text> = [
+  "monday", "tuesday", "wednesday", "thursday", "friday", "saturday", "sunday",
+]
+
+// Monday is 0. Any other name than a weekday, in full or in three letters, is just a label.
+fn weekday_of(name: Str) -> Size? {
+  lower = name.lower_ascii()
+  weekdays.find_where(weekday => lower == weekday or lower == weekday.first_bytes(3))
+}
+
+// The needs are taken as one day after another, so a planner who went by jumbled names would start
+// officers on the wrong days.
+fn check_order(days: [Day]) {
+  for at in 1..days.size {
+    if days[at - 1].name is some(first)
+        and days[at].name is some(second)
+        and weekday_of(first) is some(before)
+        and weekday_of(second) is some(after)
+        and after != (before + 1) % 7 {
+      fail Mistake {
+        message: "\"{first}\" is followed by \"{second}\", which isn't the next day: "
+          + "list the weekdays in order, and give 0 for a day that needs nobody",
+      }
+    }
+  }
 }
 
 fn parse_pattern(text: Str) -> Pattern {
