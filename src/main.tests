@@ -35,6 +35,7 @@ const recruits_two_patterns_report: Str = embed "../test/recruits-two-patterns.o
 const one_vacancy_report: Str = embed "../test/one-vacancy.out"
 const uneven_vacancy_report: Str = embed "../test/uneven-vacancy.out"
 const mixed_names_report: Str = embed "../test/mixed-names.out"
+const even_roster_report: Str = embed "../test/even-roster.out"
 
 test "the README's example" with scenarios {
   with_tool(() => {
@@ -398,6 +399,15 @@ test "one vacancy in a year's pattern takes one hire" {
   page = page_for(Question { needs: [230], patterns: [year_with_leave()], now: [now] }, 0s)
   expect page.starts_with("364 officers: the minimum, proved by counting.\n")
   expect page.contains("The roster below has 364 officers, with 0 moved and 1 hired.")
+}
+
+test "the same number on every start is found, even with no time" with scenarios {
+  with_tool(() => {
+    expect run_command("-p 4on3off -p 5on2off -t 0s 500")
+      == CommandResult { stdout: even_roster_report }
+    expect run_command("-p {year_with_leave()} -t 0s 230").stdout.lines()[0]
+      == "364 officers: the minimum, proved by counting."
+  })
 }
 
 fn page_for(question: Question, time_limit: Duration) -> Text {
