@@ -93,6 +93,17 @@ test "the page holds up wherever the search is stopped, with small needs or larg
   _ = reworked(question, checks)
 }
 
+test "the page holds up for needs that are flat or nearly so, wherever the search is stopped" (
+  seed: u64,
+  checks: u8,
+) {
+  var rng = random.new(seed)
+  busiest = rng.between(2, [9, 1000, 1_000_000_000][rng.below(3)])
+  question = random_question(edit rng, 2)
+  needs = question.needs.map(less => busiest - less)
+  _ = reworked(Question { ..question, needs }, rng.between(0, 1) * checks)
+}
+
 test "the minimum that the slow model finds is within what the page says" (seed: u64, checks: u8) {
   var rng = random.new(seed)
   needs = List.filled_by([1, 2, 3, 6][rng.below(4)], _ => rng.between(0, 2))

@@ -35,6 +35,7 @@ pub fn rework(question: Question, page: Str) -> Findings {
   expect size
     == if question.hire is some(hire) { size_now + hire } else { max(headcount, size_now) }
   expect size >= headcount
+  expect_no_even_roster_below(question, cycle, headcount)
   expect (first_table == 1) == question.now.is_empty()
   var moves: Moves? = none
   if first_table > 1 {
@@ -55,6 +56,17 @@ pub fn rework(question: Question, page: Str) -> Findings {
   expect sections[if is_anyone_needed { 8 } else { 3 }..] == notes
   expect page.contains("minimum") == (at_least == headcount)
   Findings { headcount, at_least, by_counting, moves }
+}
+
+// For each pattern, tries the largest roster below the headcount that has the same number on each
+// of its starts.
+fn expect_no_even_roster_below(question: Question, cycle: Int, headcount: Int) {
+  if headcount == 0 { return }
+  for at, drawn in question.patterns {
+    var even = question.patterns.map(other => List.filled(other.size, 0))
+    even[at] = List.filled(drawn.size, (headcount - 1) / drawn.size)
+    expect not question.is_covered_by(even, cycle)
+  }
 }
 
 // Checks what the page says of the roster in use, apart from the bound on the number moved.
