@@ -17,6 +17,7 @@
 11. With `--hire N`, a roster that's printed has the number in use plus N. That size is called too small only when no roster of it covers the needs.
 12. Without `--hire`, however short the time, a page that hires has no officer who could be struck off, and a vacancy that one hire mends never takes more.
 13. No page is printed for neighbouring weekdays that are out of order.
+14. However short the time, the headcount is never worse than that of starting the same number on every day of one permitted pattern.
 
 ## Other rules
 - A need is at most 1,000,000,000, so that every headcount fits in 64 bits.
@@ -30,7 +31,7 @@
 - Weekdays that are out of order are reported after any need that can't be read. A name with a space around it, as in `"Mon =5"`, isn't a weekday.
 - A control character in a day's name is shown as U+FFFD, so that it can't break a table.
 - Without `--now`, if two starts work the same days, the officers go to the earlier pattern and day. With it they count separately, even if a pattern is given twice.
-- Without `--now`, of several rosters with the same headcount, the first that's found is printed, with no attempt to even out the spare cover. A run that finishes in time always prints the same one.
+- Without `--now`, of several rosters with the same headcount, the first that's found is printed, with no attempt to even out the spare cover. A run that finishes in time always prints the same one. The roster with the same number on every start is tried last, less any officers who can be struck off it.
 - With `--now`, the new roster's size is the number in use or the headcount, whichever is larger, unless `--hire` sets it. It moves the fewest, then has the smallest largest Spare, and then has the most officers on the earliest starts.
 - Without `--hire`, if the headcount keeps a gap and would mean hiring, the time up to three quarters of the limit goes on looking for a smaller roster, starting from the one in use. The last quarter is kept for the moves.
 - Without `--hire`, if mending comes on a smaller roster that hires fewer, its size becomes the headcount, and mending goes on at that size.

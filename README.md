@@ -53,7 +53,7 @@ That prints:
 - **A pattern** is runs of days, as in `5on2off` or `"2 on 2 off 3 on 2 off 2 on 3 off"`, or a picture, as in `XXXXX..`. Repeat `-p` to permit several. A pattern can't hold a comma, since that could join runs or separate patterns.
 - **Needs and patterns repeat** until they line up, so four on and four off against a week makes a cycle of 56 days. An officer who starts late in the cycle is also on duty at its beginning, from the round before.
 - **Needs that aren't whole weeks drift.** Against a weekly pattern, five needs or 365 would each fall on every weekday in turn, which can take more officers. So give whole weeks, with 0 for a day that needs nobody. The page's opening paragraph ends with a warning if there's more than one need, their number isn't a multiple of 7, and the cycle is longer than their list. Days' names and the needs' values play no part in that, and the warning changes no figure or exit code.
-- **The search stops** after 10 seconds, or after `--time-limit`.
+- **The search stops** after 10 seconds, or after `--time-limit`. However soon that is, the headcount is no larger than any covering roster that has one pattern, with the same number on each of its starts.
 
 The first line says how sure the headcount is.
 

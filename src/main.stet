@@ -44,7 +44,7 @@ fn answer(options: Options) -> Text {
   now = request.now
     else return report(request, search.solve(problem, () => has_passed(options.time_limit, began)))
 
-  in_use = by_start(problem, request.patterns, now)
+  in_use = by_start(problem, now)
   var solution = search.solve(problem, () => has_passed(options.time_limit / 2, began), in_use)
 
   // The roster in use may be nearer to covering with so few than anything that the search found.
@@ -62,9 +62,7 @@ fn answer(options: Options) -> Text {
     mend(request.patterns, now, solution, () => has_passed(options.time_limit, began), request.hire)
 
   // If mending struck off hires, the headcount follows.
-  if mending.goal.size < solution.headcount() {
-    solution.offer(by_start(problem, request.patterns, mending.roster))
-  }
+  if mending.goal.size < solution.headcount() { solution.offer(by_start(problem, mending.roster)) }
 
   report(request, solution, mending)
 }

@@ -187,6 +187,7 @@ fn shortened(goal: Goal) -> Problem {
   Problem {
     needs: alike_days(goal)
       .map(days => days.map(day => goal.needs[day]).max() else panic("a group has a day")),
+    patterns: goal.patterns,
     starts: goal.patterns.flat_map(pattern => List.filled_by(pattern.days.size, day => Start {
       pattern,
       day,

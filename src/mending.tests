@@ -97,7 +97,7 @@ test "recruits move nobody in a roster that covers, wherever it's stopped" (seed
   hire = Size(rng.between(0, most))
 
   problem = Problem(needs.map(need => Need(need)), patterns)
-  solution = search.solve(problem, () => true, staffing.by_start(problem, patterns, now))
+  solution = search.solve(problem, () => true, staffing.by_start(problem, now))
   var asked = 0
   roster = flat(
     mend(patterns, now, solution, () => {

@@ -26,7 +26,7 @@ pub fn Start.works(self, day: Size) -> Bool {
 }
 
 // `needs` has an entry for each day of the cycle.
-pub data Problem { needs: List<Need>, starts: List<Start> }
+pub data Problem { needs: List<Need>, patterns: List<Pattern>, starts: List<Start> }
 
 pub table TooLarge | message: Str {
   cycle            | "the needs and the patterns take more than 100,000 days to line up again"
@@ -52,6 +52,7 @@ pub fn Problem.new(needs: [Need], patterns: [Pattern]) -> Problem {
   if patterns.sum(pattern => pattern.days.size) > max_table_size / length { fail TooLarge.table }
   problem = Problem {
     needs: List.filled_by(length, day => needs[day % needs.size]),
+    patterns,
     starts: distinct_starts(patterns, length),
   }
 
@@ -73,6 +74,7 @@ pub spec fn Problem.poses(self, needs: [Need], patterns: [Pattern]) -> Bool {
     and @needs.size > 0
     and @needs.size % needs.size == 0
     and (every day, need in @needs { need == needs[day % needs.size] })
+    and @patterns == patterns
     and (every pattern in patterns { @needs.size % pattern.days.size == 0 })
     and lists_starts_of(@starts, patterns, @needs.size)
 }

@@ -8,6 +8,7 @@ import ./draft { Draft }
 import ./fraction { Fraction }
 import ./problem { Problem }
 import ./relaxation { Relaxation }
+import ./staffing { even_roster }
 import ./walk { Walk }
 import ./weighting { plain_argument, simple_argument }
 
@@ -61,6 +62,7 @@ pub fn solve(problem: Problem, should_stop: fn() -> Bool, in_use: List<Int>? = n
   // A decent roster comes first, in case there's no time to solve the equations.
   var draft = Draft(problem)
   draft.complete(List.filled(problem.starts.size, 0))
+  even = even_roster(problem)
   var search = Cases(problem, draft.roster, plain_argument(problem).bound), walk = Walk(draft)
   if in_use is some(roster) and problem.accepts(roster) { search.offer(roster) }
   take_a_walk(edit search, edit walk, should_stop)
@@ -72,7 +74,7 @@ pub fn solve(problem: Problem, should_stop: fn() -> Bool, in_use: List<Int>? = n
   argument = simple_argument(problem, relaxation.weights(), should_stop)
 
   search = Cases(problem, search.roster, argument.bound)
-  while search.gap() > 0 and not should_stop() {
+  while search.gap() > 0 and even.sum() > search.lower_bound and not should_stop() {
     relaxation.restrict(search.current())
     match relaxation.solve(search.lower_bound, should_stop) {
       :stopped => break
@@ -88,6 +90,12 @@ pub fn solve(problem: Problem, should_stop: fn() -> Bool, in_use: List<Int>? = n
 
     take_a_walk(edit search, edit walk, should_stop)
   }
+
+  // The even roster comes last, so that it doesn't steer the walk to another roster of the same
+  // size.
+  search.offer(even)
+  draft.complete(even)
+  search.offer(draft.roster)
 
   Solution {
     problem,

@@ -98,7 +98,7 @@ pub fn starters(patterns: [Pattern], solution: Solution) -> List<List<Int>> {
 }
 
 // The other way round from `starters`. Starts that work the same days share a count.
-pub fn by_start(problem: Problem, patterns: [Pattern], counts: [List<Int>]) -> List<Int> {
+pub fn by_start(problem: Problem, counts: [List<Int>]) -> List<Int> {
   claim result.sum() == counts.sum(starting => starting.sum())
 
   length = problem.needs.size
@@ -107,13 +107,28 @@ pub fn by_start(problem: Problem, patterns: [Pattern], counts: [List<Int>]) -> L
   for at, starting in counts {
     for day, count in starting {
       if count == 0 { continue }
-      duties = Start { pattern: copy patterns[at], day }.duties(length)
+      duties = Start { pattern: copy problem.patterns[at], day }.duties(length)
       position = positions.get(duties) else panic("a start isn't permitted")
       roster[position] += count
     }
   }
 
   roster
+}
+
+// The smallest roster that covers with one pattern, and the same number on each of its starts. It
+// has as many on duty every day, so just the busiest day matters.
+pub fn even_roster(problem: Problem) -> List<Int> {
+  busiest = problem.needs.max() else panic("a cycle has a day")
+  sizes = problem.patterns.map(pattern => even_count(pattern, busiest) * pattern.days.size)
+  best = sizes.find_min_by(size => size) else panic("a pattern is permitted")
+  var counts = problem.patterns.map(pattern => List.filled(pattern.days.size, 0))
+  counts[best] = List.filled(counts[best].size, even_count(problem.patterns[best], busiest))
+  by_start(problem, counts)
+}
+
+fn even_count(pattern: Pattern, need: Int) -> Int {
+  need.ceil_div(pattern.days.count(is_on => is_on))
 }
 
 // For each start, the position of its pattern.
