@@ -346,6 +346,18 @@ test "a --hire that's alone or isn't a count is refused" with scenarios {
   })
 }
 
+fn second_hire_refusal() -> CommandResult {
+  refusal("give --hire once, for all the patterns together")
+}
+
+test "a second --hire is refused" with scenarios {
+  with_tool(() => {
+    expect run_command(
+      `-p 5on2off --now "4 3 4 3 4 3 3" --hire 2 -p 4on3off --now 0 --hire 3 17 13 15 19 14 16 11`
+    ) == second_hire_refusal()
+  })
+}
+
 test "too few recruits bring no roster, since it would leave a day short" with scenarios {
   with_tool(() => {
     question = `-p 5on2off --now "3 3 3 3 3 3 3" Mon=17 Tue=13 Wed=15 Thu=19 Fri=14 Sat=16 Sun=11`
