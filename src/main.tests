@@ -358,6 +358,28 @@ test "a second --hire is refused" with scenarios {
   })
 }
 
+test "--hire is taken once, wherever it stands and however it's written" (seed: u64)
+    with scenarios {
+  var rng = random.new(seed)
+  var arguments: List<Text> = ["-p X.", "--now 0", "-p X", "--now 5", "-t 0s", "-t 1s", "3"]
+  hires = List.filled_by(rng.between(1, 3), _ => rng.below(3))
+  for hire in hires {
+    arguments.insert(
+      rng.below(arguments.size + 1),
+      if rng.chance(0.5) { "--hire {hire}" } else { "--hire={hire}" },
+    )
+  }
+
+  with_tool(() => {
+    run = run_command(arguments.join(" "))
+    if hires is [hire] {
+      expect run.stdout.contains("with 0 moved and {hire} hired.")
+    } else {
+      expect run == second_hire_refusal()
+    }
+  })
+}
+
 test "too few recruits bring no roster, since it would leave a day short" with scenarios {
   with_tool(() => {
     question = `-p 5on2off --now "3 3 3 3 3 3 3" Mon=17 Tue=13 Wed=15 Thu=19 Fri=14 Sat=16 Sun=11`
