@@ -37,7 +37,8 @@
 - Without `--hire`, if mending comes on a smaller roster that hires fewer, its size becomes the headcount, and mending goes on at that size.
 - Only spaces separate the counts in `--now`, and there may be any number of them. A tab or a line break is refused.
 - A count in `--now` that can't be read is reported ahead of a mistake in the needs, since the shell makes needs of the rest of `--now 4, 3, 4`.
-- The N of `--hire` is digits alone, with no spaces around it. A mistake in it is reported ahead of one in the needs. If it's given twice, the last one counts, as with `--time-limit`.
+- The N of `--hire` is digits alone, with no spaces around it. A mistake in it is reported ahead of one in the needs. A second `--hire` is reported ahead of both.
+- If `--time-limit` is given twice, the last one counts.
 - With `--now`, the search for the headcount gets half the time limit at most, and mending gets whatever is left. If that runs out early, the bound on the number moved may be 0.
 - If the size that `--hire` gives is in the headcount's gap, mending's time goes first on looking for a roster that small, starting from the one in use. One that's found becomes the headcount. Otherwise the size is refused, with a message that time ran out.
 - With `--hire`, a run that's out of time spreads the recruits that it hasn't placed evenly over the starts.

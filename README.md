@@ -96,7 +96,7 @@ The opening paragraph and the counting argument still speak of the fewest office
 A week's needs on one or two everyday patterns are usually mended in under a second, however many officers there are. If the headcount keeps a gap, its share of the time comes first. A few questions use all the time and keep a gap of a few moves, mostly with two patterns of two weeks or more, or an irregular one.
 
 ## Saying how many recruits are joining
-If the intake is fixed, add `--hire N` to `--now`. N is a whole number from 0 to 1,000,000,000, and the new roster's size is the number in use plus N. A recruit may take any start of any permitted pattern, and doesn't count as moved.
+If the intake is fixed, add `--hire N` to `--now`. Give it once, for all the patterns together, since a second one exits with 2. N is a whole number from 0 to 1,000,000,000, and the new roster's size is the number in use plus N. A recruit may take any start of any permitted pattern, and doesn't count as moved.
 
     tmp/cover -p 5on2off --now "4 3 4 3 4 3 3" --hire 2 Mon=17 Tue=13 Wed=15 Thu=19 Fri=14 Sat=16 Sun=11
 

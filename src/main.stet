@@ -22,11 +22,11 @@ import ./staffing { by_start }
 // refused if that's too few. So --hire 0 is a hiring freeze, and --now 0 --hire 25 lays out a new
 // station of 25.
 data Options {
-  needs: List<Text>,           // the officers needed on one day, as 17 or Mon=17
-  patterns: List<Text>,        // a permitted pattern, as 5on2off or XXXXX..
-  now: List<Text> = [],        // how many start a pattern on each day now, as "4 3 4 3 4 3 3"
-  hire: Text? = none,          // how many recruits join the roster in use
-  time_limit: Duration = 10s,  // when to stop and state the remaining gap
+  needs: List<Text>,                 // the officers needed on one day, as 17 or Mon=17
+  patterns: List<Text>,              // a permitted pattern, as 5on2off or XXXXX..
+  now: List<Text> = [],              // how many start a pattern on each day now, as "4 3 4 3 4 3 3"
+  hire: Text? = none,                // how many recruits join the roster in use
+  time_limits: List<Duration> = [],  // when to stop and state the gap: the last one given, or 10s
 }
 
 Options is cli.Cli {
@@ -34,32 +34,33 @@ Options is cli.Cli {
   patterns as "-p --pattern PATTERN",
   now as "--now COUNTS",
   hire as "--hire N",
-  time_limit as "-t --time-limit"
+  time_limits as "-t --time-limit"
 }
 
+fn Options.time_limit(self) -> Duration { @time_limits.last() else 10s }
+
 fn answer(options: Options) -> Text {
-  began = Clock.monotonic()
+  (began, time_limit) = (Clock.monotonic(), options.time_limit())
   request = Request.parse(options.needs, options.patterns, options.now, options.hire)
   problem = request.problem()
   now = request.now
-    else return report(request, search.solve(problem, () => has_passed(options.time_limit, began)))
+    else return report(request, search.solve(problem, () => has_passed(time_limit, began)))
 
   in_use = by_start(problem, now)
-  var solution = search.solve(problem, () => has_passed(options.time_limit / 2, began), in_use)
+  var solution = search.solve(problem, () => has_passed(time_limit / 2, began), in_use)
 
   // The roster in use may be nearer to covering with so few than anything that the search found.
   size_now = count_officers(now)
   if request.hire is some(hire) {
-    solution.reach_for(size_now + hire, in_use, () => has_passed(options.time_limit, began))
+    solution.reach_for(size_now + hire, in_use, () => has_passed(time_limit, began))
     if too_few(size_now, hire, solution) is some(message) { fail Mistake { message } }
   } else {
     // So few may be impossible, and the last quarter of the time is kept for the moves.
     fewest = max(size_now, solution.lower_bound)
-    solution.reach_for(fewest, in_use, () => has_passed(options.time_limit / 4 * 3, began))
+    solution.reach_for(fewest, in_use, () => has_passed(time_limit / 4 * 3, began))
   }
 
-  mending =
-    mend(request.patterns, now, solution, () => has_passed(options.time_limit, began), request.hire)
+  mending = mend(request.patterns, now, solution, () => has_passed(time_limit, began), request.hire)
 
   // If mending struck off hires, the headcount follows.
   if mending.goal.size < solution.headcount() { solution.offer(by_start(problem, mending.roster)) }
@@ -70,7 +71,14 @@ fn answer(options: Options) -> Text {
 fn has_passed(limit: Duration, began: MonotonicTime) -> Bool { Clock.monotonic() - began >= limit }
 
 fn main() -> u8 {
-  options = cli.read<Options>("cover") catch e { return cli.report(e) }
+  options = cli.read<Options>("cover", reject_repeats: true) catch e {
+    if e.reason is :repeated and "{e.name}" == "--hire" {
+      return io.report(2, "cover: give --hire once, for all the patterns together")
+    }
+
+    return cli.report(e)
+  }
+
   text = answer(options) catch mistake {
     return io.report(2, "cover: {system.unquoted_line(mistake.message)}")
   }

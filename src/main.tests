@@ -103,14 +103,20 @@ test "a run that finishes prints the same page, whatever its time limit" with sc
 }
 
 test "the search gets 10 seconds unless the planner says otherwise" {
-  expect Options { needs: [], patterns: [] }.time_limit == 10s
+  expect Options { needs: [], patterns: [] }.time_limit() == 10s
+  expect Options { needs: [], patterns: [], time_limits: [1h, 2s] }.time_limit() == 2s
 }
 
 // This clock moves on a millisecond each time that it's read, however fast or slow the machine is.
 test "the search stops at its time limit" with Clock = FakeClock { step: 1 } {
   time_limit = each(700ms, 2s)
   began = Clock.monotonic()
-  page = answer(Options { needs: ["35"], patterns: ["4on3off3on1off3on3off4on7off"], time_limit })
+  page = answer(Options {
+    needs: ["35"],
+    patterns: ["4on3off3on1off3on3off4on7off"],
+    time_limits: [time_limit],
+  })
+
   expect time_limit <= Clock.monotonic() - began <= time_limit + 10ms
   expect page == odd_need_report
 }
@@ -450,7 +456,7 @@ fn page_for(question: Question, time_limit: Duration) -> Text {
     patterns: question.patterns,
     now: question.now.map(counts => counts.map(count => "{count}").join(" ")),
     hire: question.hire.map(hire => "{hire}"),
-    time_limit,
+    time_limits: [time_limit],
   })
 }
 
