@@ -1,7 +1,7 @@
 # Notes
 
 ## Open questions about the spec
-- **What if the number in use plus `--hire` is too few to cover every day?** The ticket fixes the size and doesn't say. Rule 1 forbids a short roster, and an intake can't be raised, so the command exits with 2, prints no page, and says how many it takes. The alternatives are to hire more than was asked, or to relax rule 1 and print the roster that's least short.
+None.
 
 ## Rules that must always hold
 1. No day is ever short of officers, counting the duties that wrap around the end of the cycle.
