@@ -22,6 +22,7 @@ pub type Cases {
   claim @problem.takes_at_least(@lower_bound)
   claim leaves_none_out(@problem, @lower_bound, @open)
   claim every method { @lower_bound >= old @lower_bound }
+  claim every method { @roster.sum() <= old @roster.sum() }
 
 spec fn leaves_none_out(problem: Problem, headcount: Int, open: [List<Range>]) -> Bool {
   every roster: List<Int> {
@@ -55,6 +56,8 @@ pub fn Cases.current(self) -> [Range] { @open[@open.size - 1] }
 
 // Keeps the roster if it's the best so far.
 pub fn Cases.offer(edit self, roster: [Int]) {
+  claim @roster.sum() == min(old @roster.sum(), roster.sum())
+
   if roster.sum() >= @roster.sum() { return }
   if not @problem.accepts(roster) { panic("a proposed roster leaves a day short") }
   @roster = roster

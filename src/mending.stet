@@ -45,11 +45,26 @@ pub fn mend(
 ) -> Mending {
   proved require is_laid_out_for(patterns, now)
   proved require if hire is some(recruits) { size_of(now) + recruits >= solution.roster.sum() }
-  claim result.goal.is_cut_from(largest_goal(patterns, now, solution, hire))
+  claim result.goal.needs == solution.problem.needs
+  claim result.goal.patterns == patterns and result.goal.now == now
+  claim if hire is some(recruits) {
+    result.goal.size == size_of(now) + recruits
+  } else {
+    size_of(now) <= result.goal.size <= max(size_of(now), solution.roster.sum())
+  }
+
   claim if result.goal.is_met_by(now) { result.roster == now }
   claim if result.goal.is_covered_by(now) { result.goal.moved(result.roster) == 0 }
 
-  goal = largest_goal(patterns, now, solution, hire)
+  size_now = count_officers(now)
+  goal = Goal {
+    needs: solution.problem.needs,
+    patterns,
+    now,
+    size: size_now + (hire else max(solution.headcount() - size_now, 0)),
+    is_intake_fixed: hire is not none,
+  }
+
   if Goal { ..goal, size: goal.smallest_size() }.accepts(now) { return Mending(goal, now) }
 
   // Decent rosters come first, in case there's no time to solve anything.
@@ -63,12 +78,6 @@ pub fn mend(
   }
 
   mending
-}
-
-fn largest_goal(patterns: [Pattern], now: [List<Int>], solution: Solution, hire: Size?) -> Goal {
-  size_now = count_officers(now)
-  size = size_now + (hire else max(solution.headcount() - size_now, 0))
-  Goal { needs: solution.problem.needs, patterns, now, size, is_intake_fixed: hire is not none }
 }
 
 // If the roster in use covers every day, the recruits just join it.
