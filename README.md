@@ -120,6 +120,7 @@ These hold for any question once it's been read, and whenever the search is stop
 
 With `--now`:
 - **Nobody is let go.** The new roster's size is the number in use plus `--hire`. Without `--hire`, it's the number in use or the headcount, whichever is larger.
+- **Nobody is hired who could be struck off.** If a roster hires without `--hire`, taking one officer off any of its starts leaves a day short.
 - **Nobody is moved if the roster in use covers every day,** with or without recruits. No start has fewer officers than before.
 - **Recruits are called too few only if the new size is below the headcount.** If the message says "it takes at least" some number, no smaller team covers the needs. The hiring that it calls enough would bring the roster up to the headcount.
 - **The comparison is true of the two rosters:** their sizes, the numbers short, moved and hired, and the rows of short days and of changes.
@@ -127,7 +128,7 @@ With `--now`:
 
 **Where the proofs stop.** They don't promise that a page is always made. They cover the verdict, the warning and the comparison as the page has them. For the tables, they cover the rosters that are found, and the figures in the cells that are made from a roster. That the right roster goes into the tables, and the tables onto the page, is only tested.
 
-**Checked on every run:** the solver isn't trusted. A roster is kept only after a check that it covers every day and, if it's mended, has the right size. Each step of reasoning that raises the bound on the headcount or on the moves is checked too. Those checks are proved, and the rules above rest on them. If one ever failed, the command would stop and print no roster.
+**Checked on every run:** the solver isn't trusted. A roster is kept only after a check that it covers every day and, if it's mended, has the right size and hires nobody who could be struck off. Each step of reasoning that raises the bound on the headcount or on the moves is checked too. Those checks are proved, and the rules above rest on them. If one ever failed, the command would stop and print no roster.
 
 **Only tested:**
 - Reading the arguments, the size limits, the time limit and the exit codes.
@@ -136,6 +137,7 @@ With `--now`:
 - That the cycle is the shortest one, and the words between the verdict and the warning.
 - The answer in fractions, that the weights are short, and that they're the strongest possible once the equations are solved.
 - That the search closes the gap if it has time. The proofs would allow any roster that covers, with a bound of 0 and all the rest called a gap.
+- That a vacancy which one hire mends never takes more, and that hiring fewer gets its share of the time.
 - That mending reaches the fewest moves if it has time, and how it settles ties.
 - That a roster in use that covers every day is never refused, and that nobody is hired for it unless `--hire` asks.
 - That `--hire` is refused only for a size that can't cover, if there's time, and how recruits are spread if there isn't.

@@ -23,6 +23,22 @@ pub proof fn mending_does_no_harm(request: Request, solution: Solution, mending:
     size_of(mending.roster) - size_of(now) == hire
   }
 
+  // Nobody is hired whom the planner could strike off the page, unless they asked for recruits.
+  claim if request.now is some(now)
+      and request.hire is none
+      and size_of(mending.roster) > size_of(now) {
+    every at, counts in mending.roster {
+      every first, count in counts {
+        if count > 0 {
+          any day in 0..solution.problem.needs.size {
+            staffed(request.patterns, goal.one_fewer(mending.roster, at, first), day)
+              < request.days[day % request.days.size].need
+          }
+        }
+      }
+    }
+  }
+
   // If the roster in use is never short, no start loses an officer.
   claim if request.now is some(now) and every day: Size {
     staffed(request.patterns, now, day) >= request.days[day % request.days.size].need

@@ -3,7 +3,7 @@
 // A roster here is as it's printed: for each pattern, how many start it on each of its days. So
 // starts that work the same days count separately.
 import ./pattern { Pattern }
-import ./problem { Need }
+import ./problem { Need, Start }
 import ./staffing { count_on_duty, is_laid_out_for, staffed }
 
 // `needs` has an entry for each day of the cycle. If the planner has fixed the intake, `size` may
@@ -43,6 +43,24 @@ pub fn Goal.smallest_size(self) -> Int {
 pub spec fn Goal.is_cut_from(self, largest: Goal) -> Bool {
   self == Goal { ..largest, size: @size }
     and (@size == largest.size or (not @is_intake_fixed and size_of(@now) <= @size < largest.size))
+}
+
+// Taking one officer off any start would leave a day short.
+pub spec fn Goal.needs_everyone(self, roster: [List<Int>]) -> Bool {
+  every at, counts in roster {
+    every first, count in counts { count == 0 or @misses_one(roster, at, first) }
+  }
+}
+
+pub spec fn Goal.misses_one(self, roster: [List<Int>], at: Int, first: Int) -> Bool {
+  any day in 0..@needs.size {
+    staffed(@patterns, one_fewer(roster, at, first), day) < @needs[day]
+  }
+}
+
+pub spec fn one_fewer(roster: [List<Int>], at: Int, first: Int) -> [List<Int>] {
+  if not (0 <= at < roster.size and 0 <= first < roster[at].size) { return roster }
+  roster.with_item_at(at, roster[at].with_item_at(first, roster[at][first] - 1))
 }
 
 // The sum, over every pattern and start, of how far its count falls.
@@ -124,6 +142,45 @@ pub fn Goal.spare(self, roster: [List<Int>]) -> List<Int> {
   claim every day, need in @needs { result[day] == staffed(@patterns, roster, day) - need }
 
   List.filled_by(@needs.size, day => count_on_duty(@patterns, roster, day) - @needs[day])
+}
+
+// Says whether everyone works some day that has nobody to spare.
+pub fn Goal.is_lean(self, roster: [List<Int>]) -> Bool {
+  proved require is_laid_out_for(@patterns, roster)
+  claim if result { @needs_everyone(roster) }
+
+  spare = @spare(roster)
+  for at, counts in roster {
+    invariant every done in 0..at {
+      every first, count in roster[done] { count == 0 or @misses_one(roster, done, first) }
+    }
+
+    for first, count in counts {
+      invariant every done in 0..first { counts[done] == 0 or @misses_one(roster, at, done) }
+
+      if count == 0 { continue }
+      day = tight_day(spare, Start { pattern: @patterns[at], day: first }) else return false
+      proof staffing.one_count_changes(
+        @patterns,
+        roster,
+        one_fewer(roster, at, first),
+        at,
+        first,
+        -1,
+        day,
+      )
+    }
+  }
+
+  true
+}
+
+fn tight_day(spare: [Int], start: Start) -> Size? {
+  for day, officers in spare {
+    if officers == 0 and start.works(day) { return day }
+  }
+
+  none
 }
 
 pub fn Goal.accepts(self, roster: [List<Int>]) -> Bool {

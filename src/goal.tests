@@ -6,6 +6,12 @@ test "an officer who's hired isn't moved, and one who changes pattern is" {
   expect goal.count_moved([[1, 1], [3, 0]]) == 3
 }
 
+test "a roster is lean only if nobody on any pattern could be struck off" {
+  goal = goal_of([2, 1], ["X.", "X"], [[0, 0], [0]], 3)
+  expect goal.is_lean([[1, 0], [1]]) and goal.is_lean([[2, 1], [0]]) and goal.is_lean([[0, 0], [2]])
+  expect not goal.is_lean([[2, 0], [1]]) and not goal.is_lean([[0, 1], [2]])
+}
+
 test "a roster is refused if it's short, negative, the wrong size or the wrong shape" {
   goal = goal_of([2, 1], ["X.", "X"], [[0, 0], [0]], 3)
   expect goal.accepts([[2, 0], [1]]) and goal.spare([[2, 0], [1]]) == [1, 0]

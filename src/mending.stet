@@ -17,6 +17,10 @@ pub type Mending {
   claim is_laid_out_for(@goal.patterns, @goal.now)
   claim @goal.is_met_by(@roster)
   claim @goal.moves_at_least(@lower_bound)
+  claim if not @goal.is_intake_fixed and @goal.size > size_of(@goal.now) {
+    @goal.needs_everyone(@roster)
+  }
+
   claim every method { @goal.is_cut_from(old @goal) }
   claim every method {
     if @goal.size == old @goal.size { @goal.moved(@roster) <= old @goal.moved(@roster) }
@@ -26,6 +30,7 @@ pub type Mending {
 pub spec fn Mending.follows(self, patterns: [Pattern], hire: Size?, solution: Solution) -> Bool {
   @goal.needs == solution.problem.needs
     and @goal.patterns == patterns
+    and @goal.is_intake_fixed == (hire is not none)
     and @goal.size
       == if hire is some(recruits) {
         size_of(@goal.now) + recruits
@@ -46,6 +51,7 @@ pub fn mend(
   proved require is_laid_out_for(patterns, now)
   proved require if hire is some(recruits) { size_of(now) + recruits >= solution.roster.sum() }
   claim result.goal.needs == solution.problem.needs
+  claim result.goal.is_intake_fixed == (hire is not none)
   claim result.goal.patterns == patterns and result.goal.now == now
   claim if hire is some(recruits) {
     result.goal.size == size_of(now) + recruits
@@ -67,11 +73,16 @@ pub fn mend(
 
   if Goal { ..goal, size: goal.smallest_size() }.accepts(now) { return Mending(goal, now) }
 
+  prove if goal.is_covered_by(now) { goal.is_intake_fixed }
+
   // Decent rosters come first, in case there's no time to solve anything.
   var walk = Walk(Draft(shortened(goal)))
   var mending = Mending(goal, first_roster(goal, solution, edit walk))
   mending.round(edit walk, flat(now), should_stop)
   while not should_stop() {
+    invariant mending.goal.is_cut_from(goal)
+    invariant if goal.is_covered_by(now) { mending.goal.moved(mending.roster) == 0 }
+
     size = mending.goal.size
     mending.improve(edit walk, should_stop)
     if mending.goal.size == size { break }
@@ -102,6 +113,10 @@ fn Mending.new(largest: Goal, roster: [List<Int>]) -> Mending {
   goal = Goal { ..largest, size: count_officers(roster) }
   if not (largest.smallest_size() <= goal.size <= largest.size and goal.accepts(roster)) {
     panic("a proposed roster doesn't meet the goal")
+  }
+
+  if goal.size > largest.smallest_size() and not goal.is_lean(roster) {
+    panic("a proposed roster hires someone who isn't needed")
   }
 
   Mending { goal, roster, lower_bound: 0 }

@@ -150,7 +150,7 @@ pub fn pattern_positions(patterns: [Pattern], starts: [Start]) -> List<Size> {
   starts.map(start => positions.get(start.pattern.days) else panic("a pattern isn't permitted"))
 }
 
-proof fn one_count_changes(
+pub proof fn one_count_changes(
   patterns: [Pattern],
   before: [List<Int>],
   after: [List<Int>],
