@@ -114,6 +114,7 @@ These hold for any question once it's been read, and whenever the search is stop
 
 - **No day is short,** in any round of the cycle, and officers are whole people. This takes everyone to be at their place in the pattern on day 1, so some begin partway through it. Phasing in a new roster isn't covered.
 - **The verdict is true.** The page opens with "the minimum" only if no smaller team covers the needs, whichever permitted patterns and first days its officers have. Otherwise it gives a number that no team can go below, and the gap from there to the headcount. The closing note on the search never rules out a team that could cover.
+- **The headcount is never worse than an even roster:** any that covers with one permitted pattern, and the same number on each of its starts.
 - **The warning about drift is given just when its three conditions hold** (see "Using it"), with the right number of needs and of days in the cycle. Needs can still drift without it: five needs against `3on2off` make a cycle of five days and bring no warning, though each round begins on another weekday.
 - **The roster's figures are right:** each pattern's picture and officers, and each day's starts, officers on duty, need and spare cover. Without `--now`, the starts add up to the headcount.
 - **The counting argument is right.** No team is smaller than its bound. Its table of weights has every weighted day, with the right need, points and total. Each start's points are right, and so are the figures in the "So …" sentence.
@@ -147,7 +148,7 @@ The tests compare small problems with a brute-force model. src/skeptic.tests rew
 ## How it works
 - src/problem.stet lays out the cycle, and defines cover.
 - src/relaxation.stet solves it in exact fractions, which also gives each day a weight. src/weighting.stet shortens the weights, and src/counting.stet turns them into a bound.
-- src/search.stet branches toward whole people, with rosters from src/draft.stet and src/walk.stet. It can only rule a case out by showing a counting argument to src/cases.stet, which is proved to lose none.
+- src/search.stet branches toward whole people, with rosters from src/draft.stet, src/walk.stet and src/even.stet. It can only rule a case out by showing a counting argument to src/cases.stet, which is proved to lose none.
 - src/staffing.stet groups the starts by pattern, and src/report.stet words the page. src/team.stet proves that a bound on the solver's rosters holds for any team.
 - src/goal.stet defines a mended roster and its moves, and src/formulation.stet writes that as inequalities. src/cutting.stet solves them in whole people, with fractions from src/corner.stet. Its cuts and its bound come from src/inequality.stet, which is proved to lose no roster.
 - src/mending.stet keeps the best roster found, and src/changes.stet words how it differs from the one in use, or why the recruits are too few.

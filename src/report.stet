@@ -4,6 +4,7 @@ part changes
 import big { Nat }
 import unicode
 import ./counting { Argument }
+import ./even { evenly_staffed }
 import ./mending { Mending }
 import ./pattern { picture }
 import ./problem { Need, Start }
@@ -72,6 +73,17 @@ pub proof fn page_does_no_harm(request: Request, solution: Solution) {
   claim if warning_words(request.days.size, solution.problem.needs.size).size == 0 {
     every day in 0..solution.problem.needs.size {
       request.days.size == 1 or (day % request.days.size) % 7 == day % 7
+    }
+  }
+
+  // Nobody can beat the headcount just by starting the same number on every day of one pattern.
+  claim every pattern in request.patterns {
+    every count: Int {
+      if every day: Size {
+        evenly_staffed(pattern, count, day) >= request.days[day % request.days.size].need
+      } {
+        count * pattern.days.size >= solution.roster.sum()
+      }
     }
   }
 

@@ -5,10 +5,10 @@
 import ./cases { Cases }
 import ./counting { Argument }
 import ./draft { Draft }
+import ./even { even_roster, no_even_roster_below }
 import ./fraction { Fraction }
 import ./problem { Problem }
 import ./relaxation { Relaxation }
-import ./staffing { even_roster }
 import ./walk { Walk }
 import ./weighting { plain_argument, simple_argument }
 
@@ -26,6 +26,7 @@ pub type Solution {
   pub readonly in_fractions: Fraction?,  // none if it was stopped before the equations were solved
 }
   claim @problem.is_covered_by(@roster)
+  claim no_even_roster_below(@problem, @roster.sum())
   claim @problem.takes_at_least(@lower_bound)
   claim @problem.takes_at_least(@argument.bound)
   claim @argument.is_right_for(@problem)

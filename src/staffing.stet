@@ -43,7 +43,7 @@ pub fn count_on_duty(patterns: [Pattern], counts: [List<Int>], day: Size) -> Int
   total
 }
 
-fn on_duty_in(pattern: Pattern, counts: [Int], day: Size) -> Int {
+pub fn on_duty_in(pattern: Pattern, counts: [Int], day: Size) -> Int {
   claim result == range_list(0, counts.size).sum(first => working(pattern, counts, first, day))
 
   var total = 0
@@ -114,21 +114,6 @@ pub fn by_start(problem: Problem, counts: [List<Int>]) -> List<Int> {
   }
 
   roster
-}
-
-// The smallest roster that covers with one pattern, and the same number on each of its starts. It
-// has as many on duty every day, so just the busiest day matters.
-pub fn even_roster(problem: Problem) -> List<Int> {
-  busiest = problem.needs.max() else panic("a cycle has a day")
-  sizes = problem.patterns.map(pattern => even_count(pattern, busiest) * pattern.days.size)
-  best = sizes.find_min_by(size => size) else panic("a pattern is permitted")
-  var counts = problem.patterns.map(pattern => List.filled(pattern.days.size, 0))
-  counts[best] = List.filled(counts[best].size, even_count(problem.patterns[best], busiest))
-  by_start(problem, counts)
-}
-
-fn even_count(pattern: Pattern, need: Int) -> Int {
-  need.ceil_div(pattern.days.count(is_on => is_on))
 }
 
 // For each start, the position of its pattern.
