@@ -115,6 +115,7 @@ These hold for any question once it's been read, and whenever the search is stop
 - **No day is short,** in any round of the cycle, and officers are whole people. This takes everyone to be at their place in the pattern on day 1, so some begin partway through it. Phasing in a new roster isn't covered.
 - **The verdict is true.** The page opens with "the minimum" only if no smaller team covers the needs, whichever permitted patterns and first days its officers have. Otherwise it gives a number that no team can go below, and the gap from there to the headcount. The closing note on the search never rules out a team that could cover.
 - **The headcount is never worse than an even roster:** any that covers with one permitted pattern, and the same number on each of its starts.
+- **No page is made for neighbouring weekdays that are out of order.** Telling which weekday a name is, if any, is only tested.
 - **The warning about drift is given just when its three conditions hold** (see "Using it"), with the right number of needs and of days in the cycle. Needs can still drift without it: five needs against `3on2off` make a cycle of five days and bring no warning, though each round begins on another weekday.
 - **The roster's figures are right:** each pattern's picture and officers, and each day's starts, officers on duty, need and spare cover. Without `--now`, the starts add up to the headcount.
 - **The counting argument is right.** No team is smaller than its bound. Its table of weights has every weighted day, with the right need, points and total. Each start's points are right, and so are the figures in the "So …" sentence.

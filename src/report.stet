@@ -8,13 +8,14 @@ import ./even { evenly_staffed }
 import ./mending { Mending }
 import ./pattern { picture }
 import ./problem { Need, Start }
-import ./request { Request }
+import ./request { Request, is_in_order }
 import ./search { Solution }
 import ./staffing { count_on_duty, is_laid_out_for, pattern_positions, staffed, starters }
 import ./team { is_enough, no_smaller_team }
 
 pub fn report(request: Request, solution: Solution, mending: Mending? = none) -> Text {
   proved require solution.problem.poses(request.needs(), request.patterns)
+  proved require is_in_order(request.days)
   proved require if mending is some(mended) { answers(mended, request, solution) }
   claim verdict_words(solution).is_prefix_of(result.bytes)
 

@@ -20,6 +20,7 @@ pub fn Request.parse(
   now: [Text] = [],
   hire: Text? = none,
 ) -> Request {
+  claim if succeeds { is_in_order(result.days) }
   claim if succeeds and result.now is some(roster) { is_laid_out_for(result.patterns, roster) }
 
   // This comes first, or the second half of an unquoted "5on2off, 4on3off" is blamed as a need.
@@ -143,9 +144,25 @@ fn weekday_of(name: Str) -> Size? {
   weekdays.find_where(weekday => lower == weekday or lower == weekday.first_bytes(3))
 }
 
+// Where two days side by side are both weekdays, the second is the day after the first.
+pub spec fn is_in_order(days: [Day]) -> Bool {
+  every at in 1..days.size { may_follow(days[at - 1], days[at]) }
+}
+
+spec fn may_follow(first: Day, second: Day) -> Bool {
+  if first.name is some(earlier)
+      and second.name is some(later)
+      and weekday_of(earlier) is some(before)
+      and weekday_of(later) is some(after) {
+    after == before + 1 or (before == 6 and after == 0)
+  }
+}
+
 // The needs are taken as one day after another, so a planner who went by jumbled names would start
 // officers on the wrong days.
 fn check_order(days: [Day]) {
+  claim succeeds == is_in_order(days)
+
   for at in 1..days.size {
     if days[at - 1].name is some(first)
         and days[at].name is some(second)
