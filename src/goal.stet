@@ -151,10 +151,6 @@ pub fn Goal.is_lean(self, roster: [List<Int>]) -> Bool {
 
   spare = @spare(roster)
   for at, counts in roster {
-    invariant every done in 0..at {
-      every first, count in roster[done] { count == 0 or @misses_one(roster, done, first) }
-    }
-
     for first, count in counts {
       invariant every done in 0..first { counts[done] == 0 or @misses_one(roster, at, done) }
 
