@@ -61,6 +61,13 @@ year=$(printf '5on2off%.0s' $(seq 45))5on44off
   170 130 150 190 140 160 110 > out
 expect_line 'moved and 0 hired.'
 
+# The longest pattern that fits the table, with one vacancy, and then with the largest need.
+longest=$(printf '5on2off%.0s' $(seq 440))5on77off
+"$PROGRAM" -p "$longest" --now "$(printf '1 %.0s' $(seq 3161))0" -t 0s 2205 > out
+expect_line 'with 0 moved and 1 hired.'
+"$PROGRAM" -p "$longest" -t 0s 999998370 > out
+expect_start '1,434,011,268 officers: the minimum'
+
 # The longest cycle and the largest needs, with the largest count all on one start.
 "$PROGRAM" -p 31on19off23on27off --now "1000000000 $(needs 99 13 | tr '\n' ' ')" -t 0s \
   $(needs 100000 1000000000) > out
