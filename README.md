@@ -49,7 +49,7 @@ That prints:
 ## Using it
 - **Needs** are whole numbers, one argument for each day, with or without a name: `17` or `Mon=17`.
 - **Weekdays go in order.** A weekday is a whole name that's an English weekday, in full or as its first three letters, in any capitals. Where two needs side by side are both weekdays, the second must be the day after the first, or the command exits with 2. So give 0 for a day that needs nobody. Monday follows Sunday, and the last need isn't compared with the first.
-- **Every other name is a label for one day,** such as `Tues` or `Mon-Fri`. So `Mon-Fri=10` is a single need, which repeats on every day, weekends too.
+- **Every other name is a label for one day,** such as `Tues` or `Mon-Fri`. So `Mon-Fri=10` by itself asks for 10 on every day, weekends too.
 - **A pattern** is runs of days, as in `5on2off` or `"2 on 2 off 3 on 2 off 2 on 3 off"`, or a picture, as in `XXXXX..`. Repeat `-p` to permit several. A pattern can't hold a comma, since that could join runs or separate patterns.
 - **Needs and patterns repeat** until they line up, so four on and four off against a week makes a cycle of 56 days. An officer who starts late in the cycle is also on duty at its beginning, from the round before.
 - **Needs that aren't whole weeks drift.** Against a weekly pattern, five needs or 365 would each fall on every weekday in turn, which can take more officers. So give whole weeks, with 0 for a day that needs nobody. The page's opening paragraph ends with a warning if there's more than one need, their number isn't a multiple of 7, and the cycle is longer than their list. Days' names and the needs' values play no part in that, and the warning changes no figure or exit code.
@@ -88,7 +88,7 @@ The opening paragraph and the counting argument still speak of the fewest office
     P1       6 Sat    3    2      -1
 
 - **Nobody is let go.** Without `--hire`, the new roster's size is the number in use or the headcount, whichever is larger, and any extra officers are hired.
-- **No hire is needless,** however short the time. If the page hires anyone without `--hire`, taking one officer off any start would leave a day short. If one more officer would mend the roster in use, at most one is hired. The opening paragraph's headcount and gap follow any smaller roster that mending finds.
+- **No hire can be struck off,** however short the time. Without `--hire`, if the page hires anyone, taking one officer off any start would leave a day short, and if one more officer would mend the roster in use, at most one is hired. The opening paragraph's headcount and gap follow any smaller roster that mending finds.
 - **The fewest are moved,** to any start of any permitted pattern. That's the sum of how far each start's count falls. A tie goes to the smallest largest Spare, and then to the most officers on P1's first start, on its second, and so on.
 - **A new station** can give `--now 0`, to get the roster with the smallest largest Spare.
 - **The time limit covers everything,** and the search for the headcount gets half of it at most. Hiring fewer comes before moving fewer, so if a gap remains and there would be hires, up to another quarter goes on looking for a smaller roster near the one in use. If time runs out, the best roster found is printed, and ties may go unsettled without a word. Unless none can move fewer, the third line then gives a bound, as in `Time ran out. A roster of that size moves at least 1.` A roster in use that covers every day is always printed unchanged, apart from any recruits.
