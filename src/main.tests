@@ -7,61 +7,28 @@ import ./model { best_mend, fewest_officers }
 import ./pattern { picture }
 import ./skeptic { Moves, Question, rework }
 
+// The needs of the README's example.
+pub const week = "Mon=17 Tue=13 Wed=15 Thu=19 Fri=14 Sat=16 Sun=11"
+
+const pages = embed "../test/pages/"
+
 fn with_tool(scene: fn()) { scenarios.run(main, autostart: false, scene) }
+
+// Runs the command with these arguments, which are quoted as in a shell.
+pub fn cover(arguments: Str) -> CommandResult {
+  var run = CommandResult {}
+  with_tool(() => { run = run_command(arguments) })
+  run
+}
+
+// A run that prints the page of this name in test/pages.
+pub fn page(name: Str) -> CommandResult {
+  (_, text) = pages.first_where(((file, _)) => file == "{name}.out") else panic("no such page")
+  CommandResult { stdout: text.utf8_lossy() }
+}
 
 fn refusal(message: Str) -> CommandResult {
   CommandResult { exit_code: 2, stderr: "cover: {message}\n" }
-}
-
-const post_office_report: Str = embed "../test/post-office.out"
-const desk_report: Str = embed "../test/weekday-desk.out"
-const three_needs_report: Str = embed "../test/three-needs.out"
-const four_needs_report: Str = embed "../test/four-needs.out"
-const whole_week_report: Str = embed "../test/whole-week.out"
-const spaced_runs_report: Str = embed "../test/spaced-runs.out"
-const odd_need_report: Str = embed "../test/odd-need.out"
-const short_thursday_report: Str = embed "../test/short-thursday.out"
-const two_hired_report: Str = embed "../test/two-hired.out"
-const new_station_report: Str = embed "../test/new-station.out"
-const already_covers_report: Str = embed "../test/already-covers.out"
-const two_patterns_report: Str = embed "../test/two-patterns.out"
-const repeated_starts_report: Str = embed "../test/repeated-starts.out"
-const thousands_report: Str = embed "../test/thousands.out"
-const two_recruits_report: Str = embed "../test/two-recruits.out"
-const three_recruits_report: Str = embed "../test/three-recruits.out"
-const covers_with_recruits_report: Str = embed "../test/covers-with-recruits.out"
-const station_of_25_report: Str = embed "../test/station-of-25.out"
-const recruits_two_patterns_report: Str = embed "../test/recruits-two-patterns.out"
-const one_vacancy_report: Str = embed "../test/one-vacancy.out"
-const uneven_vacancy_report: Str = embed "../test/uneven-vacancy.out"
-const mixed_names_report: Str = embed "../test/mixed-names.out"
-const even_roster_report: Str = embed "../test/even-roster.out"
-
-test "the README's example" with scenarios {
-  with_tool(() => {
-    expect run_command("-p 5on2off Mon=17 Tue=13 Wed=15 Thu=19 Fri=14 Sat=16 Sun=11")
-      == CommandResult { stdout: post_office_report }
-  })
-}
-
-test "the first line says how sure the headcount is" with scenarios {
-  with_tool(() => {
-    expect run_command("-p 5on2off 17 13 15 19 14 16 11").stdout
-      .starts_with("23 officers: the minimum, proved by counting.\n")
-    expect run_command("-p 5on2off -p 4on4off 9 9 9 9 12 14 10").stdout
-      .starts_with("15 officers: the minimum, proved by counting.\n")
-    expect run_command("-p X.X... 1").stdout
-      .starts_with("4 officers: the minimum, proved by a finished search.\n")
-  })
-}
-
-test "when time runs out, the gap is stated and nothing is called the minimum" with scenarios {
-  with_tool(() => {
-    output = run_command("-p X.X... 1 --time-limit 0s").stdout
-    expect output.starts_with("4 officers: the best found before time ran out.\n")
-    expect output.contains("It takes at least 3, so a gap of 1 remains.")
-    expect not output.contains("minimum")
-  })
 }
 
 // Writes the same pattern in runs and as a picture.
@@ -92,16 +59,6 @@ test "the page answers the question that was typed" (seed: u64, has_time: Bool) 
   })
 }
 
-// The walk chooses its moves at random, but from a fixed seed.
-test "a run that finishes prints the same page, whatever its time limit" with scenarios {
-  with_tool(() => {
-    question = "-p 3on1off1on2off -p 4on4off 9 9 9 9 12 14 10"
-    first = run_command(question)
-    expect first.stdout.contains("the minimum")
-    expect run_command("{question} -t 1h") == first
-  })
-}
-
 test "the search gets 10 seconds unless the planner says otherwise" {
   expect Options { needs: [], patterns: [] }.time_limit() == 10s
   expect Options { needs: [], patterns: [], time_limits: [1h, 2s] }.time_limit() == 2s
@@ -111,14 +68,14 @@ test "the search gets 10 seconds unless the planner says otherwise" {
 test "the search stops at its time limit" with Clock = FakeClock { step: 1 } {
   time_limit = each(700ms, 2s)
   began = Clock.monotonic()
-  page = answer(Options {
+  output = answer(Options {
     needs: ["35"],
     patterns: ["4on3off3on1off3on3off4on7off"],
     time_limits: [time_limit],
   })
 
   expect time_limit <= Clock.monotonic() - began <= time_limit + 10ms
-  expect page == odd_need_report
+  expect output == page("odd-need").stdout
 }
 
 test "mistakes are explained" with scenarios {
@@ -154,21 +111,6 @@ test "a week that's quoted as one argument isn't taken for one day" with scenari
   })
 }
 
-test "needs that drift bring a warning, with or without the line about fractions" with scenarios {
-  with_tool(() => {
-    expect run_command("-p 5on2off Mon=10 Tue=10 Wed=10 Thu=10 Fri=10")
-      == CommandResult { stdout: desk_report }
-    expect run_command("-p 1on1off -t 0s 1 0 0") == CommandResult { stdout: three_needs_report }
-  })
-}
-
-test "needs that fill the cycle, or are whole weeks, bring no warning" with scenarios {
-  with_tool(() => {
-    expect run_command("-p 2on2off 1 2 2 1") == CommandResult { stdout: four_needs_report }
-    expect run_command("-p 1on1off 3 3 3 3 3 0 0") == CommandResult { stdout: whole_week_report }
-  })
-}
-
 fn order_refusal(first: Str, second: Str) -> CommandResult {
   refusal(
     "\"{first}\" is followed by \"{second}\", which isn't the next day: "
@@ -182,14 +124,6 @@ test "weekdays that are out of order are refused" with scenarios {
       == order_refusal("Fri", "Mon")
     expect run_command("-p 5on2off monday=5 WEDNESDAY=5 Friday=5")
       == order_refusal("monday", "WEDNESDAY")
-  })
-}
-
-test "a week may begin on any day, and other names are just labels" with scenarios {
-  with_tool(() => {
-    expect run_command(
-      `-p 5on2off --now "3 3 4 3 4 3 4" Saturday=16 SUN=11 mon=17 Tues=13 Wed=15 Market=19 Fri=14`
-    ) == CommandResult { stdout: mixed_names_report }
   })
 }
 
@@ -210,66 +144,6 @@ test "two patterns with a comma between them aren't taken for one" with scenario
   })
 }
 
-test "spaces join runs into one pattern" with scenarios {
-  with_tool(() => {
-    expect run_command(`-p "1 on 1 off 2 on 3 off" 2 0 2 2 0 0 0`)
-      == CommandResult { stdout: spaced_runs_report }
-  })
-}
-
-test "two moves mend a short Thursday" with scenarios {
-  with_tool(() => {
-    expect run_command(
-      `-p 5on2off --now "4 3 4 3 4 3 3" Mon=17 Tue=13 Wed=15 Thu=19 Fri=14 Sat=16 Sun=11`
-    ) == CommandResult { stdout: short_thursday_report }
-  })
-}
-
-test "a roster that's too small is made up by hiring" with scenarios {
-  with_tool(() => {
-    expect run_command(
-      `-p 5on2off --now "3 3 3 3 3 3 3" Mon=17 Tue=13 Wed=15 Thu=19 Fri=14 Sat=16 Sun=11`
-    ) == CommandResult { stdout: two_hired_report }
-  })
-}
-
-test "a new station gets the smallest largest spare" with scenarios {
-  with_tool(() => {
-    expect run_command(`-p 5on2off --now 0 14 11 6 9 6 12 11`)
-      == CommandResult { stdout: new_station_report }
-  })
-}
-
-test "a roster that covers is printed unchanged, even with no time" with scenarios {
-  with_tool(() => {
-    expect run_command(`-p 5on2off --now "1 1 0 2 0 0 1" -t 0s 4 3 2 5 1 3 1`)
-      == CommandResult { stdout: already_covers_report }
-  })
-}
-
-test "an officer may move to another pattern" with scenarios {
-  with_tool(() => {
-    expect run_command(
-      `-p 5on2off --now "2 0 1 0 1 0 0" -p 3on4off --now "0 0 0 0 2 0 0" Mon=4 Tue=4 Wed=4 Thu=4 Fri=5 Sat=3 Sun=3`
-    ) == CommandResult { stdout: two_patterns_report }
-  })
-}
-
-test "officers stay on a start that works the same days as an earlier one" with scenarios {
-  with_tool(() => {
-    expect run_command(`-p X.X. --now "0 0 2 2" 3 1`)
-      == CommandResult { stdout: repeated_starts_report }
-  })
-}
-
-test "thousands of officers are moved" with scenarios {
-  with_tool(() => {
-    expect run_command(
-      `-p 5on2off --now "3000 3000 3000 3000 3000 3000 3000" 17001 13002 15003 19004 14005 16006 11007`
-    ) == CommandResult { stdout: thousands_report }
-  })
-}
-
 test "a --now with too few counts is refused" with scenarios {
   with_tool(() => {
     expect run_command(`-p 5on2off --now "4 3 4 3 4 3" 17 13 15 19 14 16 11`) == refusal(
@@ -286,54 +160,6 @@ test "a count that the shell splits off at a comma isn't blamed as a need" with 
         + `with spaces between them, as in "4 3 4 3 4 3 3"`
     )
     expect run_command("--help").stdout.contains("--now 0")
-  })
-}
-
-test "two recruits mend a short Thursday with nobody moved" with scenarios {
-  with_tool(() => {
-    expect run_command(
-      `-p 5on2off --now "4 3 4 3 4 3 3" --hire 2 Mon=17 Tue=13 Wed=15 Thu=19 Fri=14 Sat=16 Sun=11`
-    ) == CommandResult { stdout: two_recruits_report }
-  })
-}
-
-test "a hiring freeze mends by moves alone" with scenarios {
-  with_tool(() => {
-    expect run_command(
-      `-p 5on2off --now "4 3 4 3 4 3 3" --hire 0 Mon=17 Tue=13 Wed=15 Thu=19 Fri=14 Sat=16 Sun=11`
-    ) == CommandResult { stdout: short_thursday_report }
-  })
-}
-
-test "recruits beyond the headcount save moves" with scenarios {
-  with_tool(() => {
-    expect run_command(
-      `-p 5on2off --now "3 3 3 3 3 3 3" --hire 3 Mon=17 Tue=13 Wed=15 Thu=19 Fri=14 Sat=16 Sun=11`
-    ) == CommandResult { stdout: three_recruits_report }
-  })
-}
-
-test "recruits are added to a roster that covers" with scenarios {
-  with_tool(() => {
-    expect run_command(
-      `-p 5on2off --now "7 5 1 8 0 2 0" --hire 3 Mon=17 Tue=13 Wed=15 Thu=19 Fri=14 Sat=16 Sun=11`
-    ) == CommandResult { stdout: covers_with_recruits_report }
-  })
-}
-
-test "a new station is laid out at the size that's asked for" with scenarios {
-  with_tool(() => {
-    expect run_command(
-      `-p 5on2off --now 0 --hire 25 Mon=17 Tue=13 Wed=15 Thu=19 Fri=14 Sat=16 Sun=11`
-    ) == CommandResult { stdout: station_of_25_report }
-  })
-}
-
-test "a recruit may take any pattern" with scenarios {
-  with_tool(() => {
-    expect run_command(
-      `-p 5on2off -p 3on4off --now "3 1 1 0 1 0 0" --now 0 --hire 2 Mon=4 Tue=4 Wed=5 Thu=5 Fri=6 Sat=4 Sun=3`
-    ) == CommandResult { stdout: recruits_two_patterns_report }
   })
 }
 
@@ -396,7 +222,7 @@ test "too few recruits bring no roster, since it would leave a day short" with s
       )
     }
 
-    expect run_command("{question} --hire 2") == CommandResult { stdout: two_hired_report }
+    expect run_command("{question} --hire 2") == page("two-hired")
   })
 }
 
@@ -411,46 +237,7 @@ test "a size that hasn't been ruled out isn't called too small" with scenarios {
   })
 }
 
-test "recruits who mend the roster in use are enough, though the search has no time"
-    with scenarios {
-  with_tool(() => {
-    expect run_command("-p 5on2off -t 0s 4 3 2 5 1 3 1").stdout.starts_with("6 officers: the best")
-    page = run_command(`-p 5on2off --now "1 1 0 1 0 0 1" --hire 1 -t 0s 4 3 2 5 1 3 1`).stdout
-    expect page.starts_with("5 officers")
-    expect page.contains("The roster below has 5 officers, with 0 moved and 1 hired.")
-  })
-}
-
-test "one vacancy takes one hire, even with no time" with scenarios {
-  with_tool(() => {
-    expect run_command(`-p 5on2off --now "100 100 100 100 100 100 99" -t 0s 500`)
-      == CommandResult { stdout: one_vacancy_report }
-    expect run_command(
-      `-p 5on2off --now "104 98 101 99 97 102 98" -t 0s 501 499 503 501 500 498 498`
-    ) == CommandResult { stdout: uneven_vacancy_report }
-  })
-}
-
-// A year of five on and two off, with six weeks' leave.
-fn year_with_leave() -> Text { "XXXXX..".repeat(46) + ".".repeat(42) }
-
-test "one vacancy in a year's pattern takes one hire" {
-  now = List.filled(363, 1) + [0]
-  page = page_for(Question { needs: [230], patterns: [year_with_leave()], now: [now] }, 0s)
-  expect page.starts_with("364 officers: the minimum, proved by counting.\n")
-  expect page.contains("The roster below has 364 officers, with 0 moved and 1 hired.")
-}
-
-test "the same number on every start is found, even with no time" with scenarios {
-  with_tool(() => {
-    expect run_command("-p 4on3off -p 5on2off -t 0s 500")
-      == CommandResult { stdout: even_roster_report }
-    expect run_command("-p {year_with_leave()} -t 0s 230").stdout.lines()[0]
-      == "364 officers: the minimum, proved by counting."
-  })
-}
-
-fn page_for(question: Question, time_limit: Duration) -> Text {
+pub fn page_for(question: Question, time_limit: Duration) -> Text {
   answer(Options {
     needs: question.needs.map(need => "{need}"),
     patterns: question.patterns,
