@@ -26,6 +26,14 @@ test "when time runs out, the gap is stated and nothing is called the minimum" {
   expect not output.contains("minimum")
 }
 
+test "a minimum that only the search proves ends with a note on the search" {
+  expect cover("-p 3on1off1on2off 3 6 5 5 4 5 4") == page("finished-search")
+}
+
+test "the last time limit counts" {
+  expect cover("-p X.X... -t 1m -t 0s 1") == page("gap-of-one")
+}
+
 // The walk chooses its moves at random, but from a fixed seed.
 test "a run that finishes prints the same page, whatever its time limit" {
   question = "-p 3on1off1on2off -p 4on4off 9 9 9 9 12 14 10"
@@ -86,6 +94,15 @@ test "officers stay on a start that works the same days as an earlier one" {
   expect cover("-p X.X. --now '0 0 2 2' 3 1") == page("repeated-starts")
 }
 
+test "a pattern that's given twice keeps both its rows" {
+  expect cover("-p 5on2off --now '4 3 0 3 0 3 0' -p 5on2off --now '0 0 4 0 4 0 3' {week}")
+    == page("same-pattern-twice")
+}
+
+test "with no time, the moves get a bound of 0" {
+  expect cover("-p X. --now '9 0' -t 0s 2 2") == page("moves-out-of-time")
+}
+
 test "thousands of officers are moved" {
   expect cover(
     "-p 5on2off --now '3000 3000 3000 3000 3000 3000 3000' 17001 13002 15003 19004 14005 16006 11007"
@@ -136,4 +153,12 @@ test "recruits who mend the roster in use are enough, though the search has no t
   output = cover("-p 5on2off --now '1 1 0 1 0 0 1' --hire 1 -t 0s 4 3 2 5 1 3 1").stdout
   expect output.starts_with("5 officers")
   expect output.contains("The roster below has 5 officers, with 0 moved and 1 hired.")
+}
+
+test "a recruit joins even if nobody is needed" {
+  expect cover("-p 5on2off --now '0 2 0 0 0 0 0' --hire 1 0") == page("nobody-needed")
+}
+
+test "with no time, the page has the recruits spread evenly" {
+  expect cover("-p XX.. --now '1 0 1 0' --hire 40 -t 0s 1") == page("spread-recruits")
 }

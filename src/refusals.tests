@@ -87,6 +87,11 @@ test "a --hire that's alone or isn't a count is refused" {
   expect cover("--help").stdout.contains("--now 0 --hire 25")
 }
 
+test "a mistake in --hire is reported ahead of one in the needs" {
+  expect cover("-p 5on2off --now 0 --hire two Mon=17 Wed=many")
+    == refusal(`--hire "two": write a whole number from 0 to 1000000000, as in 2`)
+}
+
 test "a second --hire is refused" {
   expect cover(
     "-p 5on2off --now '4 3 4 3 4 3 3' --hire 2 -p 4on3off --now 0 --hire 3 17 13 15 19 14 16 11"
