@@ -1,4 +1,5 @@
 import random
+import ./countdown { Countdown }
 import ./examples { random_pattern }
 import ./model { best_mend }
 import ./problem { Need }
@@ -14,11 +15,8 @@ fn mended(
   hire: Size? = none,
 ) -> Mending {
   solution = search.solve(Problem(needs.map(need => Need(need)), patterns), () => false)
-  var asked = 0
-  mend(patterns, now, solution, () => {
-    asked += 1
-    checks is some(most) and asked > most
-  }, hire)
+  var countdown = Countdown { limit: checks }
+  mend(patterns, now, solution, () => countdown.is_up(), hire)
 }
 
 test "the roster matches the slow model, and the bound holds wherever it's stopped" (
@@ -67,18 +65,12 @@ test "a week on everyday patterns takes few steps, however many officers there a
   now = patterns.map(pattern => pattern.days.map(_ => rng.between(0, most_now)))
 
   // The search for the headcount may keep a gap, so it's cut short.
-  var asked = 0
-  solution = search.solve(Problem(needs.map(need => Need(need)), patterns), () => {
-    asked += 1
-    asked > 1000
-  })
+  var countdown = Countdown { limit: 1000 }
+  solution = search.solve(Problem(needs.map(need => Need(need)), patterns), () => countdown.is_up())
 
-  mending = mend(patterns, now, solution, () => {
-    asked += 1
-    expect asked < 50_000
-    false
-  })
-
+  countdown.limit = 50_000
+  mending = mend(patterns, now, solution, () => countdown.is_up())
+  expect countdown.asked < 50_000
   expect mending.goal.count_moved(mending.roster) == mending.lower_bound
 }
 
@@ -98,13 +90,8 @@ test "recruits move nobody in a roster that covers, wherever it's stopped" (seed
 
   problem = Problem(needs.map(need => Need(need)), patterns)
   solution = search.solve(problem, () => true, staffing.by_start(problem, now))
-  var asked = 0
-  roster = flat(
-    mend(patterns, now, solution, () => {
-      asked += 1
-      asked > Int(checks) % 30
-    }, hire).roster
-  )
+  var countdown = Countdown { limit: Int(checks) % 30 }
+  roster = flat(mend(patterns, now, solution, () => countdown.is_up(), hire).roster)
 
   expect roster.sum() == flat(now).sum() + hire
   for start, count in flat(now) { expect roster[start] >= count }

@@ -1,4 +1,5 @@
 import random
+import ./countdown { Countdown }
 import ./examples { random_pattern }
 import ./model { fewest_officers }
 import ./search
@@ -58,12 +59,8 @@ fn reworked(question: Question, checks: Int?) -> Findings {
   })
 
   request = Request.parse(entries, question.patterns)
-  var asked = 0
-  solution = search.solve(request.problem(), () => {
-    asked += 1
-    checks is some(most) and asked > most
-  })
-
+  var countdown = Countdown { limit: checks }
+  solution = search.solve(request.problem(), () => countdown.is_up())
   findings = rework(question, report(request, solution))
   expect findings.headcount == solution.roster.sum() and findings.at_least == solution.lower_bound
   findings

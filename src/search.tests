@@ -1,4 +1,5 @@
 import random
+import ./countdown { Countdown }
 import ./examples { post_office, problem_of, random_pattern, random_problem }
 import ./model { after_hiring, fewest_officers }
 import ./problem { Need }
@@ -6,11 +7,8 @@ import ./problem { Need }
 fn finished(problem: Problem) -> Solution { solve(problem, () => false) }
 
 fn stopped_after(problem: Problem, checks: Int) -> Solution {
-  var asked = 0
-  solve(problem, () => {
-    asked += 1
-    asked > checks
-  })
+  var countdown = Countdown { limit: checks }
+  solve(problem, () => countdown.is_up())
 }
 
 test "counting proves the post office's minimum" {

@@ -1,3 +1,4 @@
+import ./countdown { Countdown }
 import ./examples { nats, post_office, problem_of, random_problem }
 import ./relaxation { Relaxation }
 
@@ -37,14 +38,10 @@ test "however little time is left, the weights have at most one digit more than 
   checks: u8,
 ) {
   problem = random_problem(seed, 70, 30, 1)
-  var relaxation = Relaxation(problem), asked = 0
+  var relaxation = Relaxation(problem), countdown = Countdown { limit: Int(checks) }
   _ = relaxation.solve(none, () => false)
   exact = Argument(problem, relaxation.weights())
-  argument = simple_argument(problem, exact.weights, () => {
-    asked += 1
-    asked > Int(checks)
-  })
-
+  argument = simple_argument(problem, exact.weights, () => countdown.is_up())
   expect argument.bound >= exact.bound
   expect largest(argument.weights).decimal().size
     <= heaviest_that_suffices(problem, exact).decimal().size + 1
