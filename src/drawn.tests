@@ -3,7 +3,7 @@
 import clock { FakeClock }
 import random
 import server/scenarios
-import ./examples { random_pattern }
+import ./examples { random_pattern, random_question }
 import ./main { cover, moves_for, page_for }
 import ./model { best_mend, fewest_officers }
 import ./pattern { picture }
@@ -22,12 +22,13 @@ fn random_runs(edit rng: random.Rng) -> (Text, Text) {
   (runs, drawn)
 }
 
+// A question with a roster in use, in which about half of the starts are empty.
 fn random_mend(edit rng: random.Rng, longest: Int, most: Int) -> Question {
-  needs = List.filled_by(rng.between(1, longest), _ => rng.between(0, most))
-  lengths = List.filled_by(rng.between(1, 2), _ => rng.between(1, longest))
-  patterns = lengths.map(length => picture(random_pattern(edit rng, length).days))
-  now = lengths.map(length => List.filled_by(length, _ => rng.between(0, 1) * rng.between(0, most)))
-  Question { needs, patterns, now }
+  question = random_question(edit rng, longest, most)
+  now = question.patterns.map(
+    drawn => drawn.bytes.map(_ => rng.between(0, 1) * rng.between(0, most))
+  )
+  Question { ..question, now }
 }
 
 // A station whose roster covers every day, with little or nothing to spare.

@@ -3,8 +3,9 @@ import big { Nat }
 import random
 import ./goal { Goal }
 import ./inequality { Inequality, terms_from }
-import ./pattern { Pattern }
+import ./pattern { Pattern, picture }
 import ./problem { Need, Problem }
+import ./skeptic { Question }
 import ./whole { Whole }
 
 pub fn problem_of(needs: [Need], patterns: [Str]) -> Problem {
@@ -32,6 +33,16 @@ pub fn random_pattern(edit rng: random.Rng, length: Size) -> Pattern {
   var days = List.filled_by(length, _ => rng.chance(0.5))
   days[rng.below(length)] = true
   Pattern { days }
+}
+
+// The list of needs and each of the one or two patterns have up to `longest` days.
+pub fn random_question(edit rng: random.Rng, longest: Int, most_need: Int) -> Question {
+  needs = List.filled_by(rng.between(1, longest), _ => rng.between(0, most_need))
+  lengths = List.filled_by(rng.between(1, 2), _ => rng.between(1, longest))
+  Question {
+    needs,
+    patterns: lengths.map(length => picture(random_pattern(edit rng, length).days)),
+  }
 }
 
 pub fn wholes(numbers: [Int]) -> List<Whole> { numbers.map(number => Whole.small(number)) }

@@ -1,6 +1,6 @@
 import random
 import ./countdown { Countdown }
-import ./examples { random_pattern }
+import ./examples { random_pattern, random_question }
 import ./model { fewest_officers }
 import ./search
 import ./skeptic { Findings, Question, rework }
@@ -66,24 +66,23 @@ fn reworked(question: Question, checks: Int?) -> Findings {
   findings
 }
 
-fn random_question(edit rng: random.Rng, most_need: Int) -> Question {
-  needs = List.filled_by(rng.between(1, 7), _ => rng.between(0, most_need))
-  lengths = List.filled_by(rng.between(1, 2), _ => rng.between(1, 7))
-  patterns = lengths.map(length => picture(random_pattern(edit rng, length).days))
-  names = List.filled_by(if rng.chance(0.5) { needs.size } else { 0 }, day => "Day{day}")
-  Question { needs, patterns, names }
+// A question whose days have names about half of the time.
+fn random_named(edit rng: random.Rng, most_need: Int) -> Question {
+  question = random_question(edit rng, 7, most_need)
+  names = List.filled_by(if rng.chance(0.5) { question.needs.size } else { 0 }, day => "Day{day}")
+  Question { ..question, names }
 }
 
 test "a skeptic can check the roster and the bound from the printed page alone" (seed: u64) {
   var rng = random.new(seed)
-  findings = reworked(random_question(edit rng, 9), none)
+  findings = reworked(random_named(edit rng, 9), none)
   expect findings.at_least == findings.headcount
 }
 
 test "the page holds up wherever the search is stopped, with small needs or large" (seed: u64) {
   var rng = random.new(seed)
   most_need = if rng.chance(0.5) { 9 } else { 1_000_000_000 }
-  question = random_question(edit rng, most_need)
+  question = random_named(edit rng, most_need)
 
   // The first walk takes 200 checks, and the equations and the branching come after it.
   checks = if rng.chance(0.3) { rng.below(5) } else { rng.between(195, 230) }
@@ -96,7 +95,7 @@ test "the page holds up for needs that are flat or nearly so, wherever the searc
 ) {
   var rng = random.new(seed)
   busiest = rng.between(2, [9, 1000, 1_000_000_000][rng.below(3)])
-  question = random_question(edit rng, 2)
+  question = random_named(edit rng, 2)
   needs = question.needs.map(less => busiest - less)
   _ = reworked(Question { ..question, needs }, rng.between(0, 1) * checks)
 }
