@@ -12,6 +12,20 @@ expect_start() {
   head -n 1 out | grep -qF -- "$1" || { echo "expected '$1', but got: $(head -n 2 out)"; exit 1; }
 }
 
+expect_line() {
+  grep -qF -- "$1" out || { echo "expected '$1', but got: $(head -n 8 out)"; exit 1; }
+}
+
+# Runs the program on the other arguments, which has to take at least $1 seconds and less than $2.
+run_within() {
+  least=$1 limit=$2
+  shift 2
+  began=$(date +%s)
+  "$PROGRAM" "$@" > out
+  seconds=$(($(date +%s) - began))
+  [ "$seconds" -ge "$least" ] && [ "$seconds" -lt "$limit" ] || { echo "took $seconds s: $*"; exit 1; }
+}
+
 # A year of needs, with patterns of one, two and four weeks.
 "$PROGRAM" -p 4on3off -p 2on2off3on2off2on3off -p 4on3off3on1off3on3off4on7off \
   -t 1m $(needs 364 40) > out
@@ -36,23 +50,13 @@ expect_start 'the best found before time ran out'
 grep -qF "the 3,125 needs aren't whole weeks, and repeat end to end over a cycle of 100,000 days" out
 
 # Crews of two cover this pattern exactly, and an odd need leaves far too many cases to search.
-began=$(date +%s)
-"$PROGRAM" -p 4on3off3on1off3on3off4on7off -t 2s 999999999 > out
-seconds=$(($(date +%s) - began))
-[ "$seconds" -ge 2 ] && [ "$seconds" -lt 8 ] || { echo "a limit of 2 s took $seconds s"; exit 1; }
+run_within 2 8 -p 4on3off3on1off3on3off4on7off -t 2s 999999999
 expect_start 'the best found before time ran out'
 grep -qF 'It takes at least 1,999,999,998, so a gap of' out
 
-expect_line() {
-  grep -qF -- "$1" out || { echo "expected '$1', but got: $(head -n 8 out)"; exit 1; }
-}
-
 # Thousands of officers are mended on two patterns, well within the usual limit.
-began=$(date +%s)
-"$PROGRAM" -p 5on2off --now "900 0 700 0 1100 300 0" -p 4on4off --now "$(needs 8 500 | tr '\n' ' ')" \
-  4701 4302 4503 4904 4405 3606 3107 > out
-seconds=$(($(date +%s) - began))
-[ "$seconds" -lt 5 ] || { echo "mending a week took $seconds s"; exit 1; }
+run_within 0 5 -p 5on2off --now "900 0 700 0 1100 300 0" \
+  -p 4on4off --now "$(needs 8 500 | tr '\n' ' ')" 4701 4302 4503 4904 4405 3606 3107
 expect_line 'No roster of that size moves fewer.'
 
 # A year with six weeks' leave keeps a gap at the usual limit, but moving is enough to cover it.
@@ -79,8 +83,5 @@ expect_line 'and leaves 46,000 days short.'
 expect_line 'with 0 moved and 1,000,000,000 hired.'
 
 # The most recruits are placed exactly on two patterns, well within the usual limit.
-began=$(date +%s)
-"$PROGRAM" -p 5on2off --now 0 -p 4on4off --now 0 --hire 1000000000 17 13 15 19 14 16 11 > out
-seconds=$(($(date +%s) - began))
-[ "$seconds" -lt 5 ] || { echo "placing the recruits took $seconds s"; exit 1; }
+run_within 0 5 -p 5on2off --now 0 -p 4on4off --now 0 --hire 1000000000 17 13 15 19 14 16 11
 expect_line 'with 0 moved and 1,000,000,000 hired.'
