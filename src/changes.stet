@@ -4,10 +4,10 @@ part of report
 import ./goal { Goal, count_at, count_officers, list_places, places_of, size_of }
 
 pub spec fn answers(mending: Mending, request: Request, solution: Solution) -> Bool {
-  request.now is some(now)
-    and mending.goal.now == now
-    and mending.follows(request.patterns, request.hire, solution)
-    and if mending.goal.is_covered_by(now) { mending.goal.moved(mending.roster) == 0 }
+  request.in_use is some(in_use)
+    and mending.goal.now == in_use.roster
+    and mending.follows(request.patterns, in_use.hire, solution)
+    and if mending.goal.is_covered_by(in_use.roster) { mending.goal.moved(mending.roster) == 0 }
 }
 
 // The harms that must never come of trusting a mended roster, in terms of what the planner entered.
@@ -16,17 +16,17 @@ pub proof fn mending_does_no_harm(request: Request, solution: Solution, mending:
   require answers(mending, request, solution)
 
   // Nobody is let go.
-  claim if request.now is some(now) { size_of(mending.roster) >= size_of(now) }
+  claim if request.in_use is some(in_use) { size_of(mending.roster) >= size_of(in_use.roster) }
 
   // It takes every recruit who's coming, and counts on no others.
-  claim if request.now is some(now) and request.hire is some(hire) {
-    size_of(mending.roster) - size_of(now) == hire
+  claim if request.in_use is some(in_use) and in_use.hire is some(hire) {
+    size_of(mending.roster) - size_of(in_use.roster) == hire
   }
 
   // Nobody is hired whom the planner could strike off the page, unless they asked for recruits.
-  claim if request.now is some(now)
-      and request.hire is none
-      and size_of(mending.roster) > size_of(now) {
+  claim if request.in_use is some(in_use)
+      and in_use.hire is none
+      and size_of(mending.roster) > size_of(in_use.roster) {
     every at, counts in mending.roster {
       every first, count in counts {
         if count > 0 {
@@ -40,10 +40,10 @@ pub proof fn mending_does_no_harm(request: Request, solution: Solution, mending:
   }
 
   // If the roster in use is never short, no start loses an officer.
-  claim if request.now is some(now) and every day: Size {
-    staffed(request.patterns, now, day) >= request.days[day % request.days.size].need
+  claim if request.in_use is some(in_use) and every day: Size {
+    staffed(request.patterns, in_use.roster, day) >= request.days[day % request.days.size].need
   } {
-    every at, counts in now {
+    every at, counts in in_use.roster {
       every first, count in counts { mending.roster[at][first] >= count }
     }
   } by {

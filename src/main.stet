@@ -5,7 +5,7 @@ import system
 import ./goal { count_officers }
 import ./mending { mend }
 import ./report { report, too_few }
-import ./request { Mistake, Request }
+import ./request { InUse, Mistake, Request }
 import ./search
 import ./staffing { by_start }
 
@@ -37,13 +37,27 @@ Options is cli.Cli {
   time_limits as "-t --time-limit"
 }
 
+// A repeated -t takes its last value, while a repeated --hire is refused. `reject_repeats` refuses
+// a repeat of any option that isn't a list, so `time_limits` has to be one.
+fn read_options() -> Options { cli.read<Options>("cover", reject_repeats: true) }
+
+// A planner who gives a --now for each -p may do the same with --hire, and cli's own message about
+// a repeated option wouldn't say what to write.
+fn report_bad_options(e: cli.Error) -> u8 {
+  if e.reason is :repeated and "{e.name}" == "--hire" {
+    return io.report(2, "cover: give --hire once, for all the patterns together")
+  }
+
+  cli.report(e)
+}
+
 fn Options.time_limit(self) -> Duration { @time_limits.last() else 10s }
 
 fn answer(options: Options) -> Text {
   (began, time_limit) = (Clock.monotonic(), options.time_limit())
   request = Request.parse(options.needs, options.patterns, options.now, options.hire)
   problem = request.problem()
-  now = request.now
+  InUse { roster: now, hire } = request.in_use
     else return report(request, search.solve(problem, () => has_passed(time_limit, began)))
 
   in_use = by_start(problem, now)
@@ -51,16 +65,16 @@ fn answer(options: Options) -> Text {
 
   // The roster in use may be nearer to covering with so few than anything that the search found.
   size_now = count_officers(now)
-  if request.hire is some(hire) {
-    solution.reach_for(size_now + hire, in_use, () => has_passed(time_limit, began))
-    if too_few(size_now, hire, solution) is some(message) { fail Mistake { message } }
+  if hire is some(recruits) {
+    solution.reach_for(size_now + recruits, in_use, () => has_passed(time_limit, began))
+    if too_few(size_now, recruits, solution) is some(message) { fail Mistake { message } }
   } else {
     // So few may be impossible, and the last quarter of the time is kept for the moves.
     fewest = max(size_now, solution.lower_bound)
     solution.reach_for(fewest, in_use, () => has_passed(time_limit / 4 * 3, began))
   }
 
-  mending = mend(request.patterns, now, solution, () => has_passed(time_limit, began), request.hire)
+  mending = mend(request.patterns, now, solution, () => has_passed(time_limit, began), hire)
 
   // If mending struck off hires, the headcount follows.
   if mending.goal.size < solution.headcount() { solution.offer(by_start(problem, mending.roster)) }
@@ -71,14 +85,7 @@ fn answer(options: Options) -> Text {
 fn has_passed(limit: Duration, began: MonotonicTime) -> Bool { Clock.monotonic() - began >= limit }
 
 fn main() -> u8 {
-  options = cli.read<Options>("cover", reject_repeats: true) catch e {
-    if e.reason is :repeated and "{e.name}" == "--hire" {
-      return io.report(2, "cover: give --hire once, for all the patterns together")
-    }
-
-    return cli.report(e)
-  }
-
+  options = read_options() catch e { return report_bad_options(e) }
   text = answer(options) catch mistake {
     return io.report(2, "cover: {system.unquoted_line(mistake.message)}")
   }

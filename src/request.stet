@@ -4,10 +4,13 @@ import ./pattern { Pattern }
 import ./problem { Need, Problem, max_need }
 import ./staffing { is_laid_out_for }
 
-// `now` is the roster in use: for each pattern, how many start it on each of its days. `hire` is
-// how many recruits join it, if the planner has said.
-pub data Request { days: List<Day>, patterns: List<Pattern>, now: List<List<Int>>?, hire: Size? }
+// `in_use` is none unless there's a roster to mend.
+pub data Request { days: List<Day>, patterns: List<Pattern>, in_use: InUse? }
   where days.size > 0 and patterns.size > 0
+
+// `roster` says, for each pattern, how many start it on each of its days. `hire` is how many
+// recruits join it, if the planner has said.
+pub data InUse { roster: List<List<Int>>, hire: Size? }
 
 pub data Day { name: Text?, need: Need }
 pub data Mistake { message: Text }
@@ -21,35 +24,35 @@ pub fn Request.parse(
   hire: Text? = none,
 ) -> Request {
   claim if succeeds { is_in_order(result.days) }
-  claim if succeeds and result.now is some(roster) { is_laid_out_for(result.patterns, roster) }
-
-  // This comes first, or the second half of an unquoted "5on2off, 4on3off" is blamed as a need.
-  if patterns.first_where(text => text.has(',')) is some(written) {
-    fail Mistake {
-      message: "pattern \"{written}\": a comma could join runs or separate patterns, "
-        + "so leave it out, or give each pattern its own -p",
-    }
+  claim if succeeds and result.in_use is some(in_use) {
+    is_laid_out_for(result.patterns, in_use.roster)
   }
 
-  // This comes before the needs, or the rest of an unquoted "4, 3, 4" is blamed as a need.
-  counts = now.map(text => parse_counts(text))
-  if not now.is_empty() and now.size != patterns.size {
-    fail Mistake { message: "give one --now for each -p, with 0 for a pattern that nobody works" }
+  // These come before the needs, or the rest of an unquoted "-p 5on2off, 4on3off" or
+  // "--now 4, 3, 4" would be blamed as a need.
+  check_commas(patterns)
+  counts = parse_now(now, patterns.size)
+  recruits = parse_hire(hire, now)
+
+  check_given(needs, patterns)
+  days = needs.map(text => parse_day(text))
+  check_order(days)
+  permitted = patterns.map(text => parse_pattern(text))
+  if now.is_empty() { return Request { days, patterns: permitted, in_use: none } }
+
+  roster = List.filled_by(now.size, at => for_each_day(counts[at], permitted[at], now[at]))
+  Request { days, patterns: permitted, in_use: InUse { roster, hire: recruits } }
+}
+
+fn check_commas(patterns: [Text]) {
+  written = patterns.first_where(text => text.has(',')) else return
+  fail Mistake {
+    message: "pattern \"{written}\": a comma could join runs or separate patterns, "
+      + "so leave it out, or give each pattern its own -p",
   }
+}
 
-  var recruits: Size? = none
-  if hire is some(text) {
-    recruits = parse_count(text) else fail Mistake {
-      message: "--hire \"{text}\": write a whole number from 0 to {max_count}, as in 2",
-    }
-
-    if now.is_empty() {
-      fail Mistake {
-        message: "--hire adds to the roster in use, so give --now too, or --now 0 for a new station",
-      }
-    }
-  }
-
+fn check_given(needs: [Text], patterns: [Text]) {
   if needs.is_empty() {
     fail Mistake { message: "give the officers needed on each day, as in 4 4 6" }
   }
@@ -57,16 +60,31 @@ pub fn Request.parse(
   if patterns.is_empty() {
     fail Mistake { message: "give a duty pattern, as in --pattern 5on2off" }
   }
+}
 
-  days = needs.map(text => parse_day(text))
-  check_order(days)
-  permitted = patterns.map(text => parse_pattern(text))
-  if now.is_empty() {
-    return Request { days, patterns: permitted, now: none, hire: none }
+// There's a --now for every pattern, or for none.
+fn parse_now(now: [Text], pattern_count: Size) -> List<List<Int>> {
+  counts = now.map(text => parse_counts(text))
+  if not now.is_empty() and now.size != pattern_count {
+    fail Mistake { message: "give one --now for each -p, with 0 for a pattern that nobody works" }
   }
 
-  roster = List.filled_by(now.size, at => for_each_day(counts[at], permitted[at], now[at]))
-  Request { days, patterns: permitted, now: roster, hire: recruits }
+  counts
+}
+
+fn parse_hire(hire: Text?, now: [Text]) -> Size? {
+  text = try hire
+  recruits = parse_count(text) else fail Mistake {
+    message: "--hire \"{text}\": write a whole number from 0 to {max_count}, as in 2",
+  }
+
+  if now.is_empty() {
+    fail Mistake {
+      message: "--hire adds to the roster in use, so give --now too, or --now 0 for a new station",
+    }
+  }
+
+  recruits
 }
 
 fn parse_counts(text: Str) -> List<Int> {

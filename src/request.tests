@@ -123,8 +123,8 @@ test "needs and patterns are both required" {
 test "each --now goes with its pattern, and a lone 0 is nobody" {
   request = Request.parse(["1"], ["X.", "XX.", "X"], [" 4  1000000000 ", "0", "7"])
   expected: List<List<Int>> = [[4, 1_000_000_000], [0, 0, 0], [7]]
-  expect request.now == expected
-  expect Request.parse(["1"], ["X."]).now is none
+  expect request.in_use?.roster == expected
+  expect Request.parse(["1"], ["X."]).in_use is none
 }
 
 fn blames_now(needs: [Text], patterns: [Text], now: [Text]) -> Bool {
@@ -170,8 +170,8 @@ test "a comma in --now is refused by name, whatever is wrong with the needs" (
 
 test "--hire is a count, and 0 isn't the same as leaving it out" {
   (text, count) = each(("0", 0), ("2", 2), ("007", 7), ("1000000000", 1_000_000_000))
-  expect Request.parse(["1"], ["X."], ["0"], text).hire == count
-  expect Request.parse(["1"], ["X."], ["0"]).hire is none
+  expect Request.parse(["1"], ["X."], ["0"], text).in_use?.hire == count
+  expect Request.parse(["1"], ["X."], ["0"]).in_use is some(InUse { hire: none, .. })
 }
 
 fn blames_hire(needs: [Text], now: [Text], hire: Text) -> Bool {
