@@ -14,35 +14,35 @@ pub data Evidence { weights: List<Nat>, rate: Integer }
 
 pub type Cases {
   pub readonly problem: Problem,
-  pub readonly roster: List<Int>,
+  pub readonly tally: List<Int>,
   pub readonly lower_bound: Int,
   open: List<List<Range>>,  // The current case is the last.
 }
-  claim @problem.is_covered_by(@roster)
+  claim @problem.is_covered_by(@tally)
   claim @problem.takes_at_least(@lower_bound)
   claim leaves_none_out(@problem, @lower_bound, @open)
   claim every method { @lower_bound >= old @lower_bound }
-  claim every method { @roster.sum() <= old @roster.sum() }
+  claim every method { @tally.sum() <= old @tally.sum() }
 
 spec fn leaves_none_out(problem: Problem, headcount: Int, open: [List<Range>]) -> Bool {
-  every roster: List<Int> {
-    if problem.is_covered_by(roster) and roster.sum() == headcount {
-      any ranges in open { is_within(roster, ranges) }
+  every tally: List<Int> {
+    if problem.is_covered_by(tally) and tally.sum() == headcount {
+      any ranges in open { is_within(tally, ranges) }
     }
   }
 }
 
-spec fn is_within(roster: [Int], ranges: [Range]) -> Bool {
-  roster.size == ranges.size
-    and every start, range in ranges { range.low <= roster[start] <= range.high }
+spec fn is_within(tally: [Int], ranges: [Range]) -> Bool {
+  tally.size == ranges.size
+    and every start, range in ranges { range.low <= tally[start] <= range.high }
 }
 
-pub fn Cases.new(problem: Problem, roster: [Int], lower_bound: Int) -> Cases {
-  require problem.accepts(roster)
+pub fn Cases.new(problem: Problem, tally: [Int], lower_bound: Int) -> Cases {
+  require problem.accepts(tally)
   proved require problem.takes_at_least(lower_bound)
   claim result.problem == problem and result.lower_bound == lower_bound
 
-  Cases { problem, roster, lower_bound, open: [widest_case(problem, lower_bound)] }
+  Cases { problem, tally, lower_bound, open: [widest_case(problem, lower_bound)] }
 }
 
 fn widest_case(problem: Problem, headcount: Int) -> List<Range> {
@@ -51,16 +51,16 @@ fn widest_case(problem: Problem, headcount: Int) -> List<Range> {
   List.filled(problem.starts.size, Range { low: 0, high: headcount })
 }
 
-pub fn Cases.gap(self) -> Int { @roster.sum() - @lower_bound }
+pub fn Cases.gap(self) -> Int { @tally.sum() - @lower_bound }
 pub fn Cases.current(self) -> [Range] { @open[@open.size - 1] }
 
 // Keeps the roster if it's the best so far.
-pub fn Cases.offer(edit self, roster: [Int]) {
-  claim @roster.sum() == min(old @roster.sum(), roster.sum())
+pub fn Cases.offer(edit self, tally: [Int]) {
+  claim @tally.sum() == min(old @tally.sum(), tally.sum())
 
-  if roster.sum() >= @roster.sum() { return }
-  if not @problem.accepts(roster) { panic("a proposed roster leaves a day short") }
-  @roster = roster
+  if tally.sum() >= @tally.sum() { return }
+  if not @problem.accepts(tally) { panic("a proposed roster leaves a day short") }
+  @tally = tally
 }
 
 // Splits the current case into one where at most `count` officers take `start`, and one where more
@@ -70,8 +70,8 @@ pub fn Cases.split(edit self, start: Size, count: Int) {
   var fewer = copy ranges, more = copy ranges
   fewer[start].high = count
   more[start].low = count + 1
-  prove every roster: List<Int> {
-    if is_within(roster, ranges) { is_within(roster, fewer) or is_within(roster, more) }
+  prove every tally: List<Int> {
+    if is_within(tally, ranges) { is_within(tally, fewer) or is_within(tally, more) }
   }
 
   @open.push(fewer)
@@ -93,12 +93,12 @@ pub fn Cases.close(edit self, evidence: Evidence) -> Bool {
 
 fn rules_out(problem: Problem, evidence: Evidence, ranges: [Range], headcount: Int) -> Bool {
   require evidence.weights.size == problem.needs.size, ranges.size == problem.starts.size
-  claim every roster: List<Int> {
-    if result and problem.is_covered_by(roster) and is_within(roster, ranges) {
-      roster.sum() != headcount
+  claim every tally: List<Int> {
+    if result and problem.is_covered_by(tally) and is_within(tally, ranges) {
+      tally.sum() != headcount
     }
   } by {
-    ranges_limit_earnings(problem, evidence, ranges, roster)
+    ranges_limit_earnings(problem, evidence, ranges, tally)
   }
 
   var most = evidence.rate.mul_int(headcount)
@@ -126,36 +126,36 @@ proof fn ranges_limit_earnings(
   problem: Problem,
   evidence: Evidence,
   ranges: [Range],
-  roster: [Int],
+  tally: [Int],
 ) {
   require evidence.weights.size == problem.needs.size
-  require problem.is_covered_by(roster), is_within(roster, ranges)
+  require problem.is_covered_by(tally), is_within(tally, ranges)
   claim needed(problem, evidence.weights)
-    <= evidence.rate.value() * roster.sum() + most_extra(problem, evidence, ranges, ranges.size)
+    <= evidence.rate.value() * tally.sum() + most_extra(problem, evidence, ranges, ranges.size)
 
-  counting.cover_earns_enough(problem, evidence.weights, roster)
-  first_starts_earn_at_most(problem, evidence, ranges, roster, ranges.size)
+  counting.cover_earns_enough(problem, evidence.weights, tally)
+  first_starts_earn_at_most(problem, evidence, ranges, tally, ranges.size)
 }
 
 proof fn first_starts_earn_at_most(
   problem: Problem,
   evidence: Evidence,
   ranges: [Range],
-  roster: [Int],
+  tally: [Int],
   count: Int,
 ) {
-  require is_within(roster, ranges), 0 <= count <= ranges.size
+  require is_within(tally, ranges), 0 <= count <= ranges.size
   decreases count
   claim range_list(0, count)
-      .sum(start => (roster.get(start) else 0) * earned(problem, evidence.weights, start))
-    <= evidence.rate.value() * roster[..count].sum() + most_extra(problem, evidence, ranges, count)
+      .sum(start => (tally.get(start) else 0) * earned(problem, evidence.weights, start))
+    <= evidence.rate.value() * tally[..count].sum() + most_extra(problem, evidence, ranges, count)
 
   if count > 0 {
     spec start = count - 1
-    first_starts_earn_at_most(problem, evidence, ranges, roster, start)
+    first_starts_earn_at_most(problem, evidence, ranges, tally, start)
     spec extra = earned(problem, evidence.weights, start) - evidence.rate.value()
-    prove extra * roster[start]
+    prove extra * tally[start]
       <= extra * (if extra < 0 { ranges[start].low } else { ranges[start].high })
-    prove roster[..count].sum() == roster[..start].sum() + roster[start]
+    prove tally[..count].sum() == tally[..start].sum() + tally[start]
   }
 }

@@ -25,7 +25,7 @@ test "only a smaller roster is kept" {
   var search = triangle()
   search.offer([1, 1, 0])
   search.offer([0, 2, 1])
-  expect search.roster == [1, 1, 0] and search.gap() == 2
+  expect search.tally == [1, 1, 0] and search.gap() == 2
 }
 
 type Few = Int where 0 <= it <= 2

@@ -73,7 +73,7 @@ pub proof fn mending_does_no_harm(request: Request, solution: Solution, mending:
 // Says why there's no page, if no roster has been found that the recruits are enough for. The
 // Solution's own claims say that nothing below `lower_bound` covers.
 pub fn too_few(size_now: Int, hire: Size, solution: Solution) -> Text? {
-  claim (result is none) == (size_now + hire >= solution.roster.sum())
+  claim (result is none) == (size_now + hire >= solution.tally.sum())
   claim if result is some(message) { message == too_few_words(size_now, hire, solution) }
 
   size = size_now + hire
@@ -100,7 +100,7 @@ spec fn too_few_words(size_now: Int, hire: Size, solution: Solution) -> [u8] {
       "time ran out before so few were found to cover every day. A longer --time-limit may settle it. "
     })
     + "Hiring "
-    + decimal_with_commas(solution.roster.sum() - size_now)
+    + decimal_with_commas(solution.tally.sum() - size_now)
     + " would be enough"
 }
 

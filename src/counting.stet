@@ -36,10 +36,10 @@ pub fn Argument.new(problem: Problem, weights: [Nat]) -> Argument {
   most_earned = largest(earnings)
   points = points_needed(problem, weights)
   bound = officers_for(points, most_earned)
-  prove every roster: List<Int> {
-    if problem.is_covered_by(roster) { roster.sum() >= bound }
+  prove every tally: List<Int> {
+    if problem.is_covered_by(tally) { tally.sum() >= bound }
   } by {
-    nobody_earns_more(problem, weights, roster, most_earned.value())
+    nobody_earns_more(problem, weights, tally, most_earned.value())
   }
 
   Argument { weights, earnings, most_earned, needed: points, bound }
@@ -104,9 +104,9 @@ pub spec fn earned(problem: Problem, weights: [Nat], start: Int) -> Int {
     .sum(day => if problem.works(start, day) { weight_of(weights, day) } else { 0 })
 }
 
-pub spec fn earned_by_all(problem: Problem, weights: [Nat], roster: [Int]) -> Int {
-  range_list(0, roster.size)
-    .sum(start => (roster.get(start) else 0) * earned(problem, weights, start))
+pub spec fn earned_by_all(problem: Problem, weights: [Nat], tally: [Int]) -> Int {
+  range_list(0, tally.size)
+    .sum(start => (tally.get(start) else 0) * earned(problem, weights, start))
 }
 
 spec fn weight_of(weights: [Nat], day: Int) -> Int {
@@ -116,63 +116,63 @@ spec fn weight_of(weights: [Nat], day: Int) -> Int {
 }
 
 // The heart of the argument: the points can be added up by officer or by day.
-pub proof fn cover_earns_enough(problem: Problem, weights: [Nat], roster: [Int]) {
-  require weights.size == problem.needs.size, problem.is_covered_by(roster)
-  claim earned_by_all(problem, weights, roster) >= needed(problem, weights)
+pub proof fn cover_earns_enough(problem: Problem, weights: [Nat], tally: [Int]) {
+  require weights.size == problem.needs.size, problem.is_covered_by(tally)
+  claim earned_by_all(problem, weights, tally) >= needed(problem, weights)
 
-  spec starts = range_list(0, roster.size)
+  spec starts = range_list(0, tally.size)
   spec days = range_list(0, weights.size)
   prove every start in starts {
-    days.sum(day => earned_on(problem, weights, roster, start, day))
-      == (roster.get(start) else 0) * earned(problem, weights, start)
+    days.sum(day => earned_on(problem, weights, tally, start, day))
+      == (tally.get(start) else 0) * earned(problem, weights, start)
   } by {
     sum_scaled(
       days,
-      roster.get(start) else 0,
+      tally.get(start) else 0,
       day => if problem.works(start, day) { weight_of(weights, day) } else { 0 },
-      day => earned_on(problem, weights, roster, start, day),
+      day => earned_on(problem, weights, tally, start, day),
     )
   }
 
   prove every day in days {
-    starts.sum(start => earned_on(problem, weights, roster, start, day))
-      == weight_of(weights, day) * problem.cover(roster, day)
+    starts.sum(start => earned_on(problem, weights, tally, start, day))
+      == weight_of(weights, day) * problem.cover(tally, day)
   } by {
     sum_scaled(
       starts,
       weight_of(weights, day),
-      start => if problem.works(start, day) { roster.get(start) else 0 } else { 0 },
-      start => earned_on(problem, weights, roster, start, day),
+      start => if problem.works(start, day) { tally.get(start) else 0 } else { 0 },
+      start => earned_on(problem, weights, tally, start, day),
     )
   }
 
   sum_by_rows_or_columns(
     starts,
     days,
-    (start, day) => earned_on(problem, weights, roster, start, day),
-    start => (roster.get(start) else 0) * earned(problem, weights, start),
-    day => weight_of(weights, day) * problem.cover(roster, day),
+    (start, day) => earned_on(problem, weights, tally, start, day),
+    start => (tally.get(start) else 0) * earned(problem, weights, start),
+    day => weight_of(weights, day) * problem.cover(tally, day),
   )
   sum_le(
     days,
     day => weight_of(weights, day) * (problem.needs.get(day) else 0),
-    day => weight_of(weights, day) * problem.cover(roster, day),
+    day => weight_of(weights, day) * problem.cover(tally, day),
   )
 }
 
-spec fn earned_on(problem: Problem, weights: [Nat], roster: [Int], start: Int, day: Int) -> Int {
-  if problem.works(start, day) { (roster.get(start) else 0) * weight_of(weights, day) } else { 0 }
+spec fn earned_on(problem: Problem, weights: [Nat], tally: [Int], start: Int, day: Int) -> Int {
+  if problem.works(start, day) { (tally.get(start) else 0) * weight_of(weights, day) } else { 0 }
 }
 
-proof fn nobody_earns_more(problem: Problem, weights: [Nat], roster: [Int], most: Int) {
-  require weights.size == problem.needs.size, problem.is_covered_by(roster)
-  require every start in 0..roster.size { earned(problem, weights, start) <= most }
-  claim roster.sum() * most >= needed(problem, weights)
+proof fn nobody_earns_more(problem: Problem, weights: [Nat], tally: [Int], most: Int) {
+  require weights.size == problem.needs.size, problem.is_covered_by(tally)
+  require every start in 0..tally.size { earned(problem, weights, start) <= most }
+  claim tally.sum() * most >= needed(problem, weights)
 
-  cover_earns_enough(problem, weights, roster)
+  cover_earns_enough(problem, weights, tally)
   sum_le(
-    range_list(0, roster.size),
-    start => (roster.get(start) else 0) * earned(problem, weights, start),
-    start => (roster.get(start) else 0) * most,
+    range_list(0, tally.size),
+    start => (tally.get(start) else 0) * earned(problem, weights, start),
+    start => (tally.get(start) else 0) * most,
   )
 }

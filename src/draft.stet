@@ -3,7 +3,7 @@
 import ./problem { Problem }
 
 pub type Draft {
-  pub readonly roster: List<Int>,
+  pub readonly tally: List<Int>,
   pub readonly days_worked: List<List<Size>>,  // for each start
   pub readonly workers: List<List<Size>>,      // for each day, the starts that work it
   pub readonly spare: List<Int>,               // for each day, and negative if it's short
@@ -22,18 +22,18 @@ pub fn Draft.new(problem: Problem) -> Draft {
   }
 
   spare = problem.needs.map(need => -Int(need))
-  Draft { roster: List.filled(problem.starts.size, 0), days_worked, workers, spare }
+  Draft { tally: List.filled(problem.starts.size, 0), days_worked, workers, spare }
 }
 
 // Makes a roster from `rough` that covers every day, and from which nobody can be dropped.
 pub fn Draft.complete(edit self, rough: [Int]) {
-  for start, count in rough { @add(start, count - @roster[start]) }
+  for start, count in rough { @add(start, count - @tally[start]) }
   @fill()
   @trim()
 }
 
 pub fn Draft.add(edit self, start: Size, count: Int) {
-  @roster[start] += count
+  @tally[start] += count
   for day in @days_worked[start] { @spare[day] += count }
 }
 
@@ -49,8 +49,8 @@ fn Draft.fill(edit self) {
 }
 
 fn Draft.trim(edit self) {
-  for start in 0..@roster.size {
-    var unneeded = @roster[start]
+  for start in 0..@tally.size {
+    var unneeded = @tally[start]
     for day in @days_worked[start] { unneeded = min(unneeded, @spare[day]) }
     @add(start, -unneeded)
   }

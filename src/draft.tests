@@ -4,9 +4,9 @@ test "a completed draft covers every day, and needs all its officers" (rough: [u
   problem = post_office()
   var draft = Draft(problem)
   draft.complete(rough.map(count => Int(count)))
-  expect problem.accepts(draft.roster)
+  expect problem.accepts(draft.tally)
   for start in 0..7 {
-    var smaller = copy draft.roster
+    var smaller = copy draft.tally
     smaller[start] -= 1
     expect not problem.accepts(smaller)
   }
@@ -16,5 +16,5 @@ test "the largest needs aren't filled one officer at a time" {
   problem = problem_of([1_000_000_000], ["5on2off"])
   var draft = Draft(problem)
   draft.complete([0; 7])
-  expect problem.accepts(draft.roster)
+  expect problem.accepts(draft.tally)
 }

@@ -21,7 +21,7 @@ pub spec fn evenly_staffed(pattern: Pattern, count: Int, day: Int) -> Int {
 
 // The smallest even roster that covers. It has as many on duty every day, so just the busiest day
 // matters.
-pub fn even_roster(problem: Problem) -> List<Int> {
+pub fn even_tally(problem: Problem) -> List<Int> {
   claim no_even_roster_below(problem, result.sum())
 
   busiest = problem.needs.find_max_by(need => need) else panic("a cycle has a day")

@@ -35,7 +35,7 @@ pub spec fn Mending.follows(self, patterns: [Pattern], hire: Size?, solution: So
       == if hire is some(recruits) {
         size_of(@goal.now) + recruits
       } else {
-        max(size_of(@goal.now), solution.roster.sum())
+        max(size_of(@goal.now), solution.tally.sum())
       }
 }
 
@@ -49,14 +49,14 @@ pub fn mend(
   hire: Size? = none,
 ) -> Mending {
   proved require is_laid_out_for(patterns, now)
-  proved require if hire is some(recruits) { size_of(now) + recruits >= solution.roster.sum() }
+  proved require if hire is some(recruits) { size_of(now) + recruits >= solution.tally.sum() }
   claim result.goal.needs == solution.problem.needs
   claim result.goal.is_intake_fixed == (hire is not none)
   claim result.goal.patterns == patterns and result.goal.now == now
   claim if hire is some(recruits) {
     result.goal.size == size_of(now) + recruits
   } else {
-    size_of(now) <= result.goal.size <= max(size_of(now), solution.roster.sum())
+    size_of(now) <= result.goal.size <= max(size_of(now), solution.tally.sum())
   }
 
   claim if result.goal.is_met_by(now) { result.roster == now }

@@ -1,6 +1,7 @@
 // The covering problem: a cycle of days, the ways to start in it, and what it means to cover it.
 //
-// Days count from 0. A roster is a list of how many officers take each of the problem's starts.
+// Days count from 0. The solver holds a roster as a tally: a list of how many officers take each of
+// the problem's starts.
 import ./pattern { Pattern, max_days }
 
 // With this limit, every headcount fits in 64 bits.
@@ -39,9 +40,9 @@ pub fn Problem.new(needs: [Need], patterns: [Pattern]) -> Problem {
 
   // Covering the cycle covers every day for ever, so nothing falls through where it wraps around.
   claim if succeeds {
-    every roster: List<Int> {
-      if result.is_covered_by(roster) {
-        every day: Size { result.cover(roster, day) >= needs[day % needs.size] }
+    every tally: List<Int> {
+      if result.is_covered_by(tally) {
+        every day: Size { result.cover(tally, day) >= needs[day % needs.size] }
       }
     }
   }
@@ -56,12 +57,12 @@ pub fn Problem.new(needs: [Need], patterns: [Pattern]) -> Problem {
     starts: distinct_starts(patterns, length),
   }
 
-  prove every roster: List<Int> {
-    if problem.is_covered_by(roster) {
-      every day: Size { problem.cover(roster, day) >= needs[day % needs.size] }
+  prove every tally: List<Int> {
+    if problem.is_covered_by(tally) {
+      every day: Size { problem.cover(tally, day) >= needs[day % needs.size] }
     }
   } by {
-    cover_repeats(problem, needs, roster)
+    cover_repeats(problem, needs, tally)
   }
 
   problem
@@ -165,9 +166,9 @@ pub fn Start.duties(self, length: Size) -> List<Bool> {
   List.filled_by(length, day => @works(day))
 }
 
-pub spec fn Problem.cover(self, roster: [Int], day: Int) -> Int {
+pub spec fn Problem.cover(self, tally: [Int], day: Int) -> Int {
   range_list(0, @starts.size)
-    .sum(start => if @works(start, day) { roster.get(start) else 0 } else { 0 })
+    .sum(start => if @works(start, day) { tally.get(start) else 0 } else { 0 })
 }
 
 pub spec fn Problem.works(self, start: Int, day: Int) -> Bool {
@@ -175,52 +176,52 @@ pub spec fn Problem.works(self, start: Int, day: Int) -> Bool {
 }
 
 // What it means for a roster to be good enough. All the claims about headcounts rest on this.
-pub spec fn Problem.is_covered_by(self, roster: [Int]) -> Bool {
-  roster.size == @starts.size
-    and (every count in roster { count >= 0 })
-    and every day in 0..@needs.size { @cover(roster, day) >= @needs[day] }
+pub spec fn Problem.is_covered_by(self, tally: [Int]) -> Bool {
+  tally.size == @starts.size
+    and (every count in tally { count >= 0 })
+    and every day in 0..@needs.size { @cover(tally, day) >= @needs[day] }
 }
 
 pub spec fn Problem.takes_at_least(self, headcount: Int) -> Bool {
-  every roster: List<Int> {
-    if @is_covered_by(roster) { roster.sum() >= headcount }
+  every tally: List<Int> {
+    if @is_covered_by(tally) { tally.sum() >= headcount }
   }
 }
 
-pub fn Problem.on_duty(self, roster: [Int], day: Size) -> Int {
-  require roster.size == @starts.size
-  claim result == @cover(roster, day)
+pub fn Problem.on_duty(self, tally: [Int], day: Size) -> Int {
+  require tally.size == @starts.size
+  claim result == @cover(tally, day)
 
   var total = 0
   for at, start in @starts {
-    if start.works(day) { total += roster[at] }
+    if start.works(day) { total += tally[at] }
   }
 
   total
 }
 
-pub fn Problem.accepts(self, roster: [Int]) -> Bool {
-  claim result == @is_covered_by(roster)
+pub fn Problem.accepts(self, tally: [Int]) -> Bool {
+  claim result == @is_covered_by(tally)
 
-  if roster.size != @starts.size or roster.any(count => count < 0) { return false }
+  if tally.size != @starts.size or tally.any(count => count < 0) { return false }
   for day, need in @needs {
-    if @on_duty(roster, day) < need { return false }
+    if @on_duty(tally, day) < need { return false }
   }
 
   true
 }
 
-pub proof fn cover_repeats(problem: Problem, needs: [Need], roster: [Int]) {
+pub proof fn cover_repeats(problem: Problem, needs: [Need], tally: [Int]) {
   spec length = problem.needs.size
 
   require needs.size > 0, length > 0, length % needs.size == 0
   require every day in 0..length { problem.needs[day] == needs[day % needs.size] }
   require every start in problem.starts { length % start.pattern.days.size == 0 }
-  require problem.is_covered_by(roster)
+  require problem.is_covered_by(tally)
 
-  claim every day: Size { problem.cover(roster, day) >= needs[day % needs.size] } by {
+  claim every day: Size { problem.cover(tally, day) >= needs[day % needs.size] } by {
     prove every start in problem.starts { start.is_on_duty(day) == start.is_on_duty(day % length) }
 
-    prove problem.cover(roster, day) == problem.cover(roster, day % length)
+    prove problem.cover(tally, day) == problem.cover(tally, day % length)
   }
 }

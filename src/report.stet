@@ -67,7 +67,7 @@ pub proof fn page_does_no_harm(request: Request, solution: Solution) {
       staffed(request.patterns, printed, day) >= request.days[day % request.days.size].need
     }
   } by {
-    problem.cover_repeats(solution.problem, request.needs(), solution.roster)
+    problem.cover_repeats(solution.problem, request.needs(), solution.tally)
   }
 
   // Unless there's a warning, no need is moved to another weekday, or else every day is the same.
@@ -83,7 +83,7 @@ pub proof fn page_does_no_harm(request: Request, solution: Solution) {
       if every day: Size {
         evenly_staffed(pattern, count, day) >= request.days[day % request.days.size].need
       } {
-        count * pattern.days.size >= solution.roster.sum()
+        count * pattern.days.size >= solution.tally.sum()
       }
     }
   }
@@ -104,7 +104,7 @@ pub proof fn page_does_no_harm(request: Request, solution: Solution) {
 
 // The page's opening words. The Solution's own claims say that nothing below `lower_bound` covers.
 pub spec fn verdict_words(solution: Solution) -> [u8] {
-  (headcount, at_least) = (solution.roster.sum(), solution.lower_bound)
+  (headcount, at_least) = (solution.tally.sum(), solution.lower_bound)
   officer_words(headcount)
     + if headcount > at_least {
       ": the best found before time ran out.\nIt takes at least "

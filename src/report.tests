@@ -62,7 +62,7 @@ fn reworked(question: Question, checks: Int?) -> Findings {
   var countdown = Countdown { limit: checks }
   solution = search.solve(request.problem(), () => countdown.is_up())
   findings = rework(question, report(request, solution))
-  expect findings.headcount == solution.roster.sum() and findings.at_least == solution.lower_bound
+  expect findings.headcount == solution.tally.sum() and findings.at_least == solution.lower_bound
   findings
 }
 

@@ -5,7 +5,7 @@
 import ./cases { Cases }
 import ./counting { Argument }
 import ./draft { Draft }
-import ./even { even_roster, no_even_roster_below }
+import ./even { even_tally, no_even_roster_below }
 import ./fraction { Fraction }
 import ./problem { Problem }
 import ./relaxation { Relaxation }
@@ -20,13 +20,13 @@ const work_per_turn = 50_000_000
 
 pub type Solution {
   pub readonly problem: Problem,
-  pub readonly roster: List<Int>,
+  pub readonly tally: List<Int>,
   pub readonly lower_bound: Int,  // the argument's bound, or more if the search has raised it
   pub readonly argument: Argument,
   pub readonly in_fractions: Fraction?,  // none if it was stopped before the equations were solved
 }
-  claim @problem.is_covered_by(@roster)
-  claim no_even_roster_below(@problem, @roster.sum())
+  claim @problem.is_covered_by(@tally)
+  claim no_even_roster_below(@problem, @tally.sum())
   claim @problem.takes_at_least(@lower_bound)
   claim @problem.takes_at_least(@argument.bound)
   claim @argument.is_right_for(@problem)
@@ -35,18 +35,18 @@ pub type Solution {
 
 pub type Verdict = minimum_by_counting | minimum_by_search | gap(Int)
 
-pub fn Solution.headcount(self) -> Int { @roster.sum() }
+pub fn Solution.headcount(self) -> Int { @tally.sum() }
 
 pub fn Solution.verdict(self) -> Verdict {
   // Nobody can answer "the minimum" with a smaller roster, or save more officers than the gap.
   claim every other: List<Int> {
     if @problem.is_covered_by(other) {
-      @roster.sum() - other.sum() <= if result is :gap(gap) { gap } else { 0 }
+      @tally.sum() - other.sum() <= if result is :gap(gap) { gap } else { 0 }
     }
   }
 
-  claim (result is :minimum_by_counting) == (@roster.sum() == @argument.bound)
-  claim if result is :gap(gap) { gap > 0 and @lower_bound + gap == @roster.sum() }
+  claim (result is :minimum_by_counting) == (@tally.sum() == @argument.bound)
+  claim if result is :gap(gap) { gap > 0 and @lower_bound + gap == @tally.sum() }
 
   headcount = @headcount()
   if headcount == @argument.bound { return :minimum_by_counting }
@@ -56,16 +56,16 @@ pub fn Solution.verdict(self) -> Verdict {
 // `should_stop` is asked between steps of the work. `in_use` counts as found if it covers.
 pub fn solve(problem: Problem, should_stop: fn() -> Bool, in_use: List<Int>? = none) -> Solution {
   claim result.problem == problem
-  claim if in_use is some(roster) and problem.is_covered_by(roster) {
-    result.roster.sum() <= roster.sum()
+  claim if in_use is some(tally) and problem.is_covered_by(tally) {
+    result.tally.sum() <= tally.sum()
   }
 
   // A decent roster comes first, in case there's no time to solve the equations.
   var draft = Draft(problem)
   draft.complete(List.filled(problem.starts.size, 0))
-  even = even_roster(problem)
-  var search = Cases(problem, draft.roster, plain_argument(problem).bound), walk = Walk(draft)
-  if in_use is some(roster) and problem.accepts(roster) { search.offer(roster) }
+  even = even_tally(problem)
+  var search = Cases(problem, draft.tally, plain_argument(problem).bound), walk = Walk(draft)
+  if in_use is some(tally) and problem.accepts(tally) { search.offer(tally) }
   take_a_walk(edit search, edit walk, should_stop)
 
   var relaxation = Relaxation(problem)
@@ -74,7 +74,7 @@ pub fn solve(problem: Problem, should_stop: fn() -> Bool, in_use: List<Int>? = n
   if outcome is :solved { round(edit search, edit draft, relaxation.shares()) }
   argument = simple_argument(problem, relaxation.weights(), should_stop)
 
-  search = Cases(problem, search.roster, argument.bound)
+  search = Cases(problem, search.tally, argument.bound)
   while search.gap() > 0 and even.sum() > search.lower_bound and not should_stop() {
     relaxation.restrict(search.current())
     match relaxation.solve(search.lower_bound, should_stop) {
@@ -96,24 +96,18 @@ pub fn solve(problem: Problem, should_stop: fn() -> Bool, in_use: List<Int>? = n
   // size.
   search.offer(even)
   draft.complete(even)
-  search.offer(draft.roster)
+  search.offer(draft.tally)
 
-  Solution {
-    problem,
-    roster: search.roster,
-    lower_bound: search.lower_bound,
-    argument,
-    in_fractions,
-  }
+  Solution { problem, tally: search.tally, lower_bound: search.lower_bound, argument, in_fractions }
 }
 
 // Keeps the roster if it's the best so far.
-pub fn Solution.offer(edit self, roster: [Int]) {
-  claim @roster.sum() == min(old @roster.sum(), roster.sum())
+pub fn Solution.offer(edit self, tally: [Int]) {
+  claim @tally.sum() == min(old @tally.sum(), tally.sum())
 
-  if roster.sum() >= @headcount() { return }
-  if not @problem.accepts(roster) { panic("a proposed roster leaves a day short") }
-  @roster = roster
+  if tally.sum() >= @headcount() { return }
+  if not @problem.accepts(tally) { panic("a proposed roster leaves a day short") }
+  @tally = tally
 }
 
 // If `size` is in the gap, walks from `rough` until it has a roster that small. The first step is
@@ -124,14 +118,14 @@ pub fn Solution.reach_for(edit self, size: Int, rough: [Int], should_stop: fn() 
   draft.complete(rough)
   var walk = Walk(draft)
   loop {
-    if walk.step() is some(roster) { @offer(roster) }
+    if walk.step() is some(tally) { @offer(tally) }
     if @headcount() <= size or should_stop() { return }
   }
 }
 
 fn round(edit search: Cases, edit draft: Draft, shares: [Fraction]) {
   draft.complete(shares.map(share => whole_officers(share)))
-  search.offer(draft.roster)
+  search.offer(draft.tally)
 }
 
 fn whole_officers(share: Fraction) -> Int {
@@ -152,10 +146,10 @@ fn branch(edit search: Cases, shares: [Fraction]) {
 }
 
 fn take_a_walk(edit search: Cases, edit walk: Walk, should_stop: fn() -> Bool) {
-  walk.catch_up(search.roster)
+  walk.catch_up(search.tally)
   work_per_step = search.problem.needs.size * search.problem.starts.size
   for _ in 0..min(steps_per_turn, work_per_turn.ceil_div(work_per_step)) {
     if search.gap() == 0 or should_stop() { return }
-    if walk.step() is some(roster) { search.offer(roster) }
+    if walk.step() is some(tally) { search.offer(tally) }
   }
 }

@@ -13,7 +13,7 @@ fn stopped_after(problem: Problem, checks: Int) -> Solution {
 
 test "counting proves the post office's minimum" {
   solution = finished(post_office())
-  expect solution.roster.sum() == 23 and solution.argument.bound == 23
+  expect solution.tally.sum() == 23 and solution.argument.bound == 23
   expect solution.verdict() == :minimum_by_counting
 }
 
@@ -21,7 +21,7 @@ test "counting proves the post office's minimum" {
 test "the search proves a minimum that counting can't" {
   solution = finished(problem_of([1], ["X.X..."]))
   expect solution.argument.bound == 3
-  expect solution.roster.sum() == 4 and solution.lower_bound == 4
+  expect solution.tally.sum() == 4 and solution.lower_bound == 4
   expect solution.verdict() == :minimum_by_search
 }
 
@@ -31,8 +31,8 @@ test "the fewest officers aren't called the minimum until that's proved" {
 }
 
 test "no needs take nobody, and the largest needs fit" {
-  expect finished(problem_of([0, 0], ["5on2off"])).roster.sum() == 0
-  expect finished(problem_of([1_000_000_000], ["5on2off"])).roster.sum() == 1_400_000_000
+  expect finished(problem_of([0, 0], ["5on2off"])).tally.sum() == 0
+  expect finished(problem_of([1_000_000_000], ["5on2off"])).tally.sum() == 1_400_000_000
 }
 
 test "the answer matches the slow model" (seed: u64) {
@@ -48,11 +48,11 @@ test "the answer matches the slow model" (seed: u64) {
   problem = Problem(needs.map(need => Need(need)), patterns)
   solution = finished(problem)
   fewest = fewest_officers(needs, patterns.map(pattern => pattern.days), cycle)
-  expect solution.roster.sum() == fewest and solution.lower_bound == fewest
+  expect solution.tally.sum() == fewest and solution.lower_bound == fewest
 
   var unmet = List.filled_by(cycle, day => needs[day % needs.size])
   for at, start in problem.starts {
-    for _ in 0..solution.roster[at] { unmet = after_hiring(unmet, start.pattern.days, start.day) }
+    for _ in 0..solution.tally[at] { unmet = after_hiring(unmet, start.pattern.days, start.day) }
   }
 
   expect unmet.sum() == 0
@@ -62,14 +62,14 @@ test "given time, the search closes the gap on problems that are too large for t
   seed: u64,
 ) {
   solution = finished(random_problem(seed, 14, 9, 1))
-  expect solution.roster.sum() == solution.lower_bound
+  expect solution.tally.sum() == solution.lower_bound
 }
 
 test "wherever it's stopped, the roster covers and the gap holds the minimum" {
   problem = problem_of([3], ["X.X..."])
   solution = stopped_after(problem, each(0..3 * steps_per_turn))
-  expect problem.accepts(solution.roster)
-  expect solution.argument.bound <= solution.lower_bound <= 10 <= solution.roster.sum()
+  expect problem.accepts(solution.tally)
+  expect solution.argument.bound <= solution.lower_bound <= 10 <= solution.tally.sum()
 }
 
 test "the first roster is improved even if the equations are never solved" {
@@ -90,6 +90,6 @@ test "a roster in use counts as found if it covers, even with no time" {
   alone = solve(problem, () => true)
   expect alone.headcount() > 5
   expect solve(problem, () => true, [1, 1, 0, 2, 0, 0, 1]).verdict() == :minimum_by_counting
-  expect solve(problem, () => true, [5, 0, 0, 0, 0, 0, 0]).roster == alone.roster
-  expect solve(problem, () => true, [9, 9, 9, 9, 9, 9, 9]).roster == alone.roster
+  expect solve(problem, () => true, [5, 0, 0, 0, 0, 0, 0]).tally == alone.tally
+  expect solve(problem, () => true, [9, 9, 9, 9, 9, 9, 9]).tally == alone.tally
 }

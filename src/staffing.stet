@@ -56,41 +56,33 @@ pub fn on_duty_in(pattern: Pattern, counts: [Int], day: Size) -> Int {
 
 pub fn starters(patterns: [Pattern], solution: Solution) -> List<List<Int>> {
   claim is_laid_out_for(patterns, result)
-  claim result.sum(starting => starting.sum()) == solution.roster.sum()
+  claim result.sum(starting => starting.sum()) == solution.tally.sum()
   claim every day: Size {
-    staffed(patterns, result, day) == solution.problem.cover(solution.roster, day)
+    staffed(patterns, result, day) == solution.problem.cover(solution.tally, day)
   }
 
   var counts = patterns.map(pattern => List.filled(pattern.days.size, 0))
   positions = pattern_positions(patterns, solution.problem.starts)
   for at, start in solution.problem.starts {
     invariant is_laid_out_for(patterns, counts)
-    invariant counts.sum(starting => starting.sum()) == solution.roster[..at].sum()
+    invariant counts.sum(starting => starting.sum()) == solution.tally[..at].sum()
     invariant every day: Size {
       staffed(patterns, counts, day)
         == range_list(0, at).sum(done => if solution.problem.works(done, day) {
-          solution.roster.get(done) else 0
+          solution.tally.get(done) else 0
         } else {
           0
         })
     }
 
     spec before = counts
-    counts[positions[at]][start.day] += solution.roster[at]
+    counts[positions[at]][start.day] += solution.tally[at]
     prove every day: Size {
       staffed(patterns, counts, day)
         == staffed(patterns, before, day)
-          + if start.is_on_duty(day) { solution.roster[at] } else { 0 }
+          + if start.is_on_duty(day) { solution.tally[at] } else { 0 }
     } by {
-      one_count_changes(
-        patterns,
-        before,
-        counts,
-        positions[at],
-        start.day,
-        solution.roster[at],
-        day,
-      )
+      one_count_changes(patterns, before, counts, positions[at], start.day, solution.tally[at], day)
     }
   }
 
@@ -102,18 +94,18 @@ pub fn by_start(problem: Problem, counts: [List<Int>]) -> List<Int> {
   claim result.sum() == counts.sum(starting => starting.sum())
 
   length = problem.needs.size
-  var positions = Map<List<Bool>, Size>(), roster = List.filled(problem.starts.size, 0)
+  var positions = Map<List<Bool>, Size>(), tally = List.filled(problem.starts.size, 0)
   for position, start in problem.starts { positions[start.duties(length)] = position }
   for at, starting in counts {
     for day, count in starting {
       if count == 0 { continue }
       duties = Start { pattern: copy problem.patterns[at], day }.duties(length)
       position = positions.get(duties) else panic("a start isn't permitted")
-      roster[position] += count
+      tally[position] += count
     }
   }
 
-  roster
+  tally
 }
 
 // For each start, the position of its pattern.

@@ -10,9 +10,9 @@ test "sharing counts between starts that work the same days loses no officer or 
 
   counts = patterns.map(pattern => pattern.days.map(_ => rng.below(100)))
   problem = Problem([1], patterns)
-  roster = by_start(problem, counts)
-  expect roster.sum() == counts.sum(starting => starting.sum())
+  tally = by_start(problem, counts)
+  expect tally.sum() == counts.sum(starting => starting.sum())
   for day in 0..problem.needs.size {
-    expect problem.on_duty(roster, day) == count_on_duty(patterns, counts, day)
+    expect problem.on_duty(tally, day) == count_on_duty(patterns, counts, day)
   }
 }

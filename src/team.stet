@@ -21,16 +21,16 @@ pub proof fn no_smaller_team(
   require is_enough(team, needs, patterns)
   claim team.size >= bound
 
-  roster_is_as_good(problem, needs, patterns, team)
-  prove problem.is_covered_by(roster_of(problem, team))
+  tally_is_as_good(problem, needs, patterns, team)
+  prove problem.is_covered_by(tally_of(problem, team))
 }
 
-spec fn roster_of(problem: Problem, team: [Start]) -> [Int] {
+spec fn tally_of(problem: Problem, team: [Start]) -> [Int] {
   claim result.size == problem.starts.size
   claim every count in result { 0 <= count <= team.size }
 
   officer = team.last() else return problem.starts.map(_ => 0)
-  others = roster_of(problem, team[..team.size - 1])
+  others = tally_of(problem, team[..team.size - 1])
   at = same_start(problem, officer) else return others
   others.with_item_at(at, others[at] + 1)
 }
@@ -40,27 +40,27 @@ spec fn same_start(problem: Problem, officer: Start) -> Int? {
   problem.starts.find_where(start => start.days_on(length) == officer.days_on(length))
 }
 
-proof fn roster_is_as_good(problem: Problem, needs: [Need], patterns: [Pattern], team: [Start]) {
+proof fn tally_is_as_good(problem: Problem, needs: [Need], patterns: [Pattern], team: [Start]) {
   require problem.poses(needs, patterns)
   require every officer in team { patterns.has(officer.pattern) }
   decreases team.size
-  claim roster_of(problem, team).sum() == team.size
+  claim tally_of(problem, team).sum() == team.size
   claim every day in 0..problem.needs.size {
-    problem.cover(roster_of(problem, team), day) == team.count(officer => officer.is_on_duty(day))
+    problem.cover(tally_of(problem, team), day) == team.count(officer => officer.is_on_duty(day))
   }
 
   if team.last() is some(officer) {
     spec others = team[..team.size - 1]
-    roster_is_as_good(problem, needs, patterns, others)
+    tally_is_as_good(problem, needs, patterns, others)
     has_same_start(problem, needs, patterns, officer)
     if same_start(problem, officer) is some(at) {
       prove every day in 0..problem.needs.size {
-        problem.cover(roster_of(problem, team), day)
-          == problem.cover(roster_of(problem, others), day) + Int(officer.is_on_duty(day))
+        problem.cover(tally_of(problem, team), day)
+          == problem.cover(tally_of(problem, others), day) + Int(officer.is_on_duty(day))
       } by {
         prove problem.starts[at].days_on(problem.needs.size)[day]
           == officer.days_on(problem.needs.size)[day]
-        one_more_covers(problem, roster_of(problem, others), at, day)
+        one_more_covers(problem, tally_of(problem, others), at, day)
       }
     }
   }
@@ -75,16 +75,16 @@ proof fn has_same_start(problem: Problem, needs: [Need], patterns: [Pattern], of
   prove earliest.days_on(problem.needs.size) == officer.days_on(problem.needs.size)
 }
 
-proof fn one_more_covers(problem: Problem, roster: [Int], at: Int, day: Int) {
-  require roster.size == problem.starts.size, 0 <= at < roster.size
-  claim problem.cover(roster.with_item_at(at, roster[at] + 1), day)
-    == problem.cover(roster, day) + Int(problem.works(at, day))
+proof fn one_more_covers(problem: Problem, tally: [Int], at: Int, day: Int) {
+  require tally.size == problem.starts.size, 0 <= at < tally.size
+  claim problem.cover(tally.with_item_at(at, tally[at] + 1), day)
+    == problem.cover(tally, day) + Int(problem.works(at, day))
 
-  spec more = roster.with_item_at(at, roster[at] + 1)
+  spec more = tally.with_item_at(at, tally[at] + 1)
   sum_differs_at(
-    range_list(0, roster.size),
+    range_list(0, tally.size),
     at,
-    start => if problem.works(start, day) { roster.get(start) else 0 } else { 0 },
+    start => if problem.works(start, day) { tally.get(start) else 0 } else { 0 },
     start => if problem.works(start, day) { more.get(start) else 0 } else { 0 },
   )
 }

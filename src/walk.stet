@@ -16,24 +16,24 @@ pub type Walk {
 
 pub fn Walk.new(draft: Draft) -> Walk { Walk { draft, urgency: List.filled(draft.spare.size, 1) } }
 
-// Goes on from `roster` if the walk would otherwise find nothing smaller.
-pub fn Walk.catch_up(edit self, roster: [Int]) {
-  if roster.sum() <= @draft.roster.sum() { @draft.complete(roster) }
+// Goes on from `tally` if the walk would otherwise find nothing smaller.
+pub fn Walk.catch_up(edit self, tally: [Int]) {
+  if tally.sum() <= @draft.tally.sum() { @draft.complete(tally) }
 }
 
 // Strikes officers off a roster that covers, until no more can be.
-pub fn Walk.trimmed(edit self, roster: [Int]) -> List<Int> {
-  @draft.complete(roster)
-  @draft.roster
+pub fn Walk.trimmed(edit self, tally: [Int]) -> List<Int> {
+  @draft.complete(tally)
+  @draft.tally
 }
 
 // Returns a roster of at most `size` officers that's close to `rough`, if one turns up in time. The
 // first step is always taken.
 pub fn Walk.find_near(edit self, rough: [Int], size: Int, should_stop: fn() -> Bool) -> List<Int>? {
   @draft.complete(rough)
-  if @draft.roster.sum() == 0 { return @draft.roster }  // Nobody is needed, so none can be dropped.
+  if @draft.tally.sum() == 0 { return @draft.tally }  // Nobody is needed, so none can be dropped.
   for _ in 0..steps_to_find {
-    if @step() is some(roster) and roster.sum() <= size { return roster }
+    if @step() is some(tally) and tally.sum() <= size { return tally }
     if should_stop() { break }
   }
 
@@ -48,7 +48,7 @@ pub fn Walk.step(edit self) -> List<Int>? {
   }
 
   short_day = @rng.choice(short_days) else {
-    found = @draft.roster
+    found = @draft.tally
     _ = @drop_officer()
     return found
   }
@@ -66,7 +66,7 @@ pub fn Walk.step(edit self) -> List<Int>? {
 // start.
 fn Walk.drop_officer(edit self) -> Size {
   var taken = List<Size>()
-  for start, count in @draft.roster {
+  for start, count in @draft.tally {
     if count > 0 { taken.push(start) }
   }
 
