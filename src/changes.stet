@@ -1,7 +1,7 @@
 // Words how the new roster differs from the one in use.
 part of report
 
-import ./goal { Goal, count_at, count_officers, list_places, places_of, size_of }
+import ./goal { Goal }
 
 pub spec fn answers(mending: Mending, request: Request, solution: Solution) -> Bool {
   request.in_use is some(in_use)
@@ -31,7 +31,7 @@ pub proof fn mending_does_no_harm(request: Request, solution: Solution, mending:
       every first, count in counts {
         if count > 0 {
           any day in 0..solution.problem.needs.size {
-            staffed(request.patterns, goal.one_fewer(mending.roster, at, first), day)
+            staffed(request.patterns, one_fewer(mending.roster, at, first), day)
               < request.days[day % request.days.size].need
           }
         }
@@ -54,12 +54,12 @@ pub proof fn mending_does_no_harm(request: Request, solution: Solution, mending:
   claim every day: Size {
     staffed(request.patterns, mending.roster, day) >= request.days[day % request.days.size].need
   } by {
-    staffing.staffed_repeats(request.patterns, mending.roster, solution.problem.needs.size, day)
+    staffed_repeats(request.patterns, mending.roster, solution.problem.needs.size, day)
   }
 
   // Nobody can answer it with a roster of that size that moves fewer than the page says is
   // possible.
-  claim every rival: List<List<Int>> {
+  claim every rival: Roster {
     if is_laid_out_for(request.patterns, rival)
         and size_of(rival) == size_of(mending.roster)
         and every day: Size {

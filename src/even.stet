@@ -2,7 +2,8 @@
 // one by hand, so no headcount should be worse.
 import ./pattern { Pattern }
 import ./problem { Problem }
-import ./staffing { by_start, on_duty_in, working }
+import ./roster { on_duty_in, working }
+import ./shapes { to_tally }
 
 pub spec fn no_even_roster_below(problem: Problem, headcount: Int) -> Bool {
   every pattern in problem.patterns {
@@ -28,9 +29,9 @@ pub fn even_tally(problem: Problem) -> List<Int> {
   fewest = problem.patterns.map(pattern => even_count(pattern, problem.needs[busiest], busiest))
   sizes = List.filled_by(fewest.size, at => fewest[at] * problem.patterns[at].days.size)
   best = sizes.find_min_by(size => size) else panic("a pattern is permitted")
-  var counts = problem.patterns.map(pattern => List.filled(pattern.days.size, 0))
-  counts[best] = List.filled(counts[best].size, fewest[best])
-  by_start(problem, counts)
+  var roster = problem.patterns.map(pattern => List.filled(pattern.days.size, 0))
+  roster[best] = List.filled(roster[best].size, fewest[best])
+  to_tally(problem, roster)
 }
 
 // The fewest on each start that meet the need on this day.

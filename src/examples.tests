@@ -5,6 +5,7 @@ import ./goal { Goal }
 import ./inequality { Inequality, terms_from }
 import ./pattern { Pattern, picture }
 import ./problem { Need, Problem }
+import ./roster { Roster }
 import ./skeptic { Question }
 import ./whole { Whole }
 
@@ -12,7 +13,7 @@ pub fn problem_of(needs: [Need], patterns: [Str]) -> Problem {
   Problem(needs, patterns.map(text => Pattern.parse(text)))
 }
 
-pub fn goal_of(needs: [Need], patterns: [Str], now: [List<Int>], size: Int) -> Goal {
+pub fn goal_of(needs: [Need], patterns: [Str], now: Roster, size: Int) -> Goal {
   parsed = patterns.map(text => Pattern.parse(text))
   Goal { needs: Problem(needs, parsed).needs, patterns: parsed, now, size }
 }

@@ -3,13 +3,16 @@
 // The variables are in the order of preference: the number moved, the largest spare, and then minus
 // the officers on each start, so that more is lower. Last comes how far each start's count falls.
 import ./cutting { Cutting, is_above }
-import ./goal { Goal, Place, count_at, list_places, places_of, size_of }
+import ./goal { Goal }
 import ./inequality {
   Inequality, Point, Term, all_hold_at, dot, product, terms_from, total_at, value_at,
 }
 import ./pattern { Pattern }
 import ./problem { Start }
-import ./staffing { is_laid_out_for, staffed, staffed_by, working }
+import ./roster {
+  Place, Roster, count_at, is_laid_out_for, list_places, places_of, size_of, staffed, staffed_by,
+  working,
+}
 import ./whole { Whole }
 
 const moved_variable = 0
@@ -18,13 +21,13 @@ const first_start = 2
 
 // Every roster that meets the goal is a point, so a bound on the points is a bound on the moves.
 pub spec fn stands_for(given: [Frozen<Inequality>], goal: Goal) -> Bool {
-  every roster: List<List<Int>> {
+  every roster: Roster {
     if goal.is_met_by(roster) { all_hold_at(point_of(goal, roster), given) }
   }
 }
 
 // No day has more to spare than there are officers, which is all that the proof needs of that.
-pub spec fn point_of(goal: Goal, roster: [List<Int>]) -> Point {
+pub spec fn point_of(goal: Goal, roster: Roster) -> Point {
   claim value_at(result, 0) == goal.moved(roster)
 
   places = places_of(goal.patterns, goal.patterns.size)
@@ -49,7 +52,7 @@ pub fn formulate(goal: Goal) -> Cutting {
   }
 
   floors = [0, 0] + places.map(_ => -goal.size) + places.map(_ => 0)
-  prove every roster: List<List<Int>> {
+  prove every roster: Roster {
     if goal.is_met_by(roster) { is_above(point_of(goal, roster), floors) }
   } by {
     reads_back(goal, roster, places)
@@ -84,7 +87,7 @@ fn moving(goal: Goal, places: [Place]) -> List<Frozen<Inequality>> {
     count = Term { variable: first_start + at, factor: :small(-1) }
     fall = Term { variable: first_fall + at, factor: :small(1) }
     more = [at_least([count], 0), at_least([count, fall], goal.now[place.0][place.1])]
-    prove every roster: List<List<Int>> {
+    prove every roster: Roster {
       if goal.is_met_by(roster) { all_hold_at(point_of(goal, roster), more) }
     } by {
       reads_back(goal, roster, places)
@@ -96,7 +99,7 @@ fn moving(goal: Goal, places: [Place]) -> List<Frozen<Inequality>> {
   factors = places.map(_ => Whole.small(-1))
   moved = Term { variable: moved_variable, factor: :small(1) }
   total = at_least([moved] + terms_from(first_fall, factors), 0)
-  prove every roster: List<List<Int>> {
+  prove every roster: Roster {
     if goal.is_met_by(roster) { total.holds_at(point_of(goal, roster)) }
   } by {
     falls_add_up(goal, roster, places, factors)
@@ -122,7 +125,7 @@ fn covering(goal: Goal, places: [Place], day: Size) -> Frozen<Inequality> {
 
 fn sparing(goal: Goal, places: [Place], day: Size) -> Frozen<Inequality> {
   proved require is_listed(goal, places)
-  claim every roster: List<List<Int>> {
+  claim every roster: Roster {
     if goal.is_met_by(roster) { result.holds_at(point_of(goal, roster)) }
   } by {
     staffed_at_most_all(goal.patterns, roster, day)
@@ -136,12 +139,12 @@ type Sign = Int where it == 1 or it == -1
 
 fn officers(goal: Goal, places: [Place], sign: Sign) -> List<Term> {
   proved require is_listed(goal, places)
-  claim every roster: List<List<Int>> {
+  claim every roster: Roster {
     if goal.is_met_by(roster) { total_at(point_of(goal, roster), result) == sign * goal.size }
   }
 
   factors = places.map(_ => Whole.small(-sign))
-  prove every roster: List<List<Int>> {
+  prove every roster: Roster {
     if goal.is_met_by(roster) {
       dot(point_of(goal, roster), first_start, factors, factors.size) == sign * goal.size
     }
@@ -154,7 +157,7 @@ fn officers(goal: Goal, places: [Place], sign: Sign) -> List<Term> {
 
 fn on_duty(goal: Goal, places: [Place], day: Size, sign: Sign) -> List<Term> {
   proved require is_listed(goal, places)
-  claim every roster: List<List<Int>> {
+  claim every roster: Roster {
     if goal.is_met_by(roster) {
       total_at(point_of(goal, roster), result) == sign * staffed(goal.patterns, roster, day)
     }
@@ -162,7 +165,7 @@ fn on_duty(goal: Goal, places: [Place], day: Size, sign: Sign) -> List<Term> {
 
   factors =
     places.map(place => Whole.small(if works(goal.patterns, place, day) { -sign } else { 0 }))
-  prove every roster: List<List<Int>> {
+  prove every roster: Roster {
     if goal.is_met_by(roster) {
       dot(point_of(goal, roster), first_start, factors, factors.size)
         == sign * staffed(goal.patterns, roster, day)
@@ -212,7 +215,7 @@ proof fn sum_by_pattern(
   if count > 0 { sum_by_pattern(patterns, count - 1, f, subtotal) }
 }
 
-proof fn reads_back(goal: Goal, roster: [List<Int>], places: [Place]) {
+proof fn reads_back(goal: Goal, roster: Roster, places: [Place]) {
   require is_listed(goal, places), goal.is_met_by(roster)
   claim every at, place in places {
     value_at(point_of(goal, roster), first_start + at) == -count_at(roster, place.0, place.1)
@@ -224,7 +227,7 @@ proof fn reads_back(goal: Goal, roster: [List<Int>], places: [Place]) {
   claim goal.moved(roster) >= 0 and goal.size >= 0
 }
 
-proof fn falls_add_up(goal: Goal, roster: [List<Int>], places: [Place], factors: [Whole]) {
+proof fn falls_add_up(goal: Goal, roster: Roster, places: [Place], factors: [Whole]) {
   require is_listed(goal, places), goal.is_met_by(roster)
   require factors.size == places.size, every factor in factors { factor.value() == -1 }
   claim dot(point_of(goal, roster), first_start + places.size, factors, factors.size)
@@ -246,13 +249,7 @@ proof fn falls_add_up(goal: Goal, roster: [List<Int>], places: [Place], factors:
   )
 }
 
-proof fn counts_add_up(
-  goal: Goal,
-  roster: [List<Int>],
-  places: [Place],
-  factors: [Whole],
-  sign: Sign,
-) {
+proof fn counts_add_up(goal: Goal, roster: Roster, places: [Place], factors: [Whole], sign: Sign) {
   require is_listed(goal, places), goal.is_met_by(roster)
   require factors.size == places.size, every factor in factors { factor.value() == -sign }
   claim dot(point_of(goal, roster), first_start, factors, factors.size) == sign * goal.size
@@ -274,13 +271,13 @@ proof fn counts_add_up(
   )
 }
 
-spec fn subtotal_at(roster: [List<Int>], at: Int) -> Int {
+spec fn subtotal_at(roster: Roster, at: Int) -> Int {
   if 0 <= at < roster.size { roster[at].sum() } else { 0 }
 }
 
 proof fn duties_add_up(
   goal: Goal,
-  roster: [List<Int>],
+  roster: Roster,
   places: [Place],
   factors: [Whole],
   sign: Sign,
@@ -310,7 +307,7 @@ proof fn duties_add_up(
   )
 }
 
-spec fn working_at(patterns: [Pattern], roster: [List<Int>], place: Place, day: Int) -> Int {
+spec fn working_at(patterns: [Pattern], roster: Roster, place: Place, day: Int) -> Int {
   if is_on_duty(patterns, place, day) { count_at(roster, place.0, place.1) } else { 0 }
 }
 
@@ -331,7 +328,7 @@ proof fn dot_by_place(
   }
 }
 
-proof fn staffed_at_most_all(patterns: [Pattern], roster: [List<Int>], day: Int) {
+proof fn staffed_at_most_all(patterns: [Pattern], roster: Roster, day: Int) {
   require is_laid_out_for(patterns, roster)
   claim staffed(patterns, roster, day) <= size_of(roster)
 }

@@ -2,12 +2,12 @@
 import cli
 import io
 import system
-import ./goal { count_officers }
 import ./mending { mend }
 import ./report { report, too_few }
 import ./request { InUse, Mistake, Request }
+import ./roster { count_officers }
 import ./search
-import ./staffing { by_start }
+import ./shapes { to_tally }
 
 // Finds the fewest officers who can cover each day's need, and shows why fewer won't do. Give a
 // NEED for each day, with or without a name. The needs and the patterns both repeat for ever.
@@ -60,7 +60,7 @@ fn answer(options: Options) -> Text {
   InUse { roster: now, hire } = request.in_use
     else return report(request, search.solve(problem, () => has_passed(time_limit, began)))
 
-  in_use = by_start(problem, now)
+  in_use = to_tally(problem, now)
   var solution = search.solve(problem, () => has_passed(time_limit / 2, began), in_use)
 
   // The roster in use may be nearer to covering with so few than anything that the search found.
@@ -77,7 +77,7 @@ fn answer(options: Options) -> Text {
   mending = mend(request.patterns, now, solution, () => has_passed(time_limit, began), hire)
 
   // If mending struck off hires, the headcount follows.
-  if mending.goal.size < solution.headcount() { solution.offer(by_start(problem, mending.roster)) }
+  if mending.goal.size < solution.headcount() { solution.offer(to_tally(problem, mending.roster)) }
 
   report(request, solution, mending)
 }

@@ -2,16 +2,17 @@
 // fractions is rounded along the way. There's a roster and a true bound whenever it's stopped.
 import ./draft { Draft }
 import ./formulation { alike_days, counts_at, formulate, stands_for }
-import ./goal { Goal, count_officers, size_of }
+import ./goal { Goal }
 import ./pattern { Pattern }
 import ./problem { Problem, Start }
+import ./roster { Roster, count_officers, is_laid_out_for, size_of }
 import ./search { Solution }
-import ./staffing { is_laid_out_for, starters }
+import ./shapes { to_roster }
 import ./walk { Walk }
 
 pub type Mending {
   pub readonly goal: Goal,
-  pub readonly roster: List<List<Int>>,
+  pub readonly roster: Roster,
   pub readonly lower_bound: Int,  // on the number moved
 }
   claim is_laid_out_for(@goal.patterns, @goal.now)
@@ -43,7 +44,7 @@ pub spec fn Mending.follows(self, patterns: [Pattern], hire: Size?, solution: So
 // the new roster may be smaller than the solution's.
 pub fn mend(
   patterns: [Pattern],
-  now: [List<Int>],
+  now: Roster,
   solution: Solution,
   should_stop: fn() -> Bool,
   hire: Size? = none,
@@ -92,12 +93,12 @@ pub fn mend(
 }
 
 // If the roster in use covers every day, the recruits just join it.
-fn first_roster(goal: Goal, solution: Solution, edit walk: Walk) -> List<List<Int>> {
+fn first_roster(goal: Goal, solution: Solution, edit walk: Walk) -> Roster {
   proved require is_laid_out_for(goal.patterns, goal.now), goal.size >= size_of(goal.now)
   claim if goal.is_covered_by(goal.now) { goal.moved(result) == 0 }
 
   if goal.spare(goal.now).any(spare => spare < 0) {
-    return fitted(goal, edit walk, flat(starters(goal.patterns, solution)))
+    return fitted(goal, edit walk, flat(to_roster(solution.problem, solution.tally)))
   }
 
   var roster = goal.now
@@ -106,7 +107,7 @@ fn first_roster(goal: Goal, solution: Solution, edit walk: Walk) -> List<List<In
 }
 
 // If the roster hires fewer than `largest` allows, the goal shrinks to its size.
-fn Mending.new(largest: Goal, roster: [List<Int>]) -> Mending {
+fn Mending.new(largest: Goal, roster: Roster) -> Mending {
   proved require is_laid_out_for(largest.patterns, largest.now)
   claim result.goal.is_cut_from(largest) and result.roster == roster
 
@@ -146,7 +147,7 @@ fn Mending.round(edit self, edit walk: Walk, rough: [Int], should_stop: fn() -> 
 }
 
 // Keeps the roster if it's the best so far.
-fn Mending.offer(edit self, roster: [List<Int>]) {
+fn Mending.offer(edit self, roster: Roster) {
   if rank(@goal, roster) >= rank(@goal, @roster) { return }
   better = Mending(@goal, roster)
 
@@ -155,7 +156,7 @@ fn Mending.offer(edit self, roster: [List<Int>]) {
 }
 
 // The lower rank is preferred, so hiring fewer comes before moving fewer.
-fn rank(goal: Goal, roster: [List<Int>]) -> (Int, Int, Int, List<Int>) {
+fn rank(goal: Goal, roster: Roster) -> (Int, Int, Int, List<Int>) {
   claim result.0 == size_of(roster) and result.1 == goal.moved(roster)
 
   largest_spare = goal.spare(roster).max() else panic("a cycle has a day")
@@ -170,12 +171,7 @@ fn rank(goal: Goal, roster: [List<Int>]) -> (Int, Int, Int, List<Int>) {
 // Makes a roster that hires nobody needlessly and lets nobody go, from counts that cover. The extra
 // officers stay where they are now, as far as they can. A fixed intake may leave many more, who go
 // where `rough` has them and are otherwise spread over every start.
-fn fitted(
-  goal: Goal,
-  edit walk: Walk,
-  take counts: List<Int>,
-  rough: [Int] = [],
-) -> List<List<Int>> {
+fn fitted(goal: Goal, edit walk: Walk, take counts: List<Int>, rough: [Int] = []) -> Roster {
   if counts.sum() > goal.smallest_size() { counts = walk.trimmed(counts) }
   size = max(counts.sum(), goal.smallest_size())
   raise_toward(edit counts, flat(goal.now), size)
@@ -204,7 +200,7 @@ fn raise_toward(edit counts: List<Int>, wanted: [Int], size: Int) {
   }
 }
 
-fn flat(roster: [List<Int>]) -> List<Int> { roster.flat_map(counts => counts) }
+fn flat(roster: Roster) -> List<Int> { roster.flat_map(counts => counts) }
 
 // The same problem with every start, and just the busiest of each group of days that are alike.
 fn shortened(goal: Goal) -> Problem {

@@ -3,14 +3,15 @@ import ./countdown { Countdown }
 import ./examples { random_pattern }
 import ./model { best_mend }
 import ./problem { Need }
+import ./roster { count_on_duty }
 import ./search
-import ./staffing
+import ./shapes { to_tally }
 
 // Mends for so many checks of the time, or until it's finished.
 fn mended(
   needs: [Int],
   patterns: [Pattern],
-  now: [List<Int>],
+  now: Roster,
   checks: Int?,
   hire: Size? = none,
 ) -> Mending {
@@ -84,12 +85,11 @@ test "recruits move nobody in a roster that covers, wherever it's stopped" (seed
   most = [3, 30, 1_000_000_000][rng.below(3)]
   patterns = List.filled_by(rng.between(1, 2), _ => random_pattern(edit rng, 6))
   now = patterns.map(pattern => pattern.days.map(_ => rng.between(0, 1) * rng.between(0, most)))
-  needs =
-    List.filled_by(6, day => rng.between(0, min(staffing.count_on_duty(patterns, now, day), most)))
+  needs = List.filled_by(6, day => rng.between(0, min(count_on_duty(patterns, now, day), most)))
   hire = Size(rng.between(0, most))
 
   problem = Problem(needs.map(need => Need(need)), patterns)
-  solution = search.solve(problem, () => true, staffing.by_start(problem, now))
+  solution = search.solve(problem, () => true, to_tally(problem, now))
   var countdown = Countdown { limit: Int(checks) % 30 }
   roster = flat(mend(patterns, now, solution, () => countdown.is_up(), hire).roster)
 

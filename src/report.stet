@@ -9,8 +9,12 @@ import ./mending { Mending }
 import ./pattern { picture }
 import ./problem { Need, Start }
 import ./request { Request, is_in_order }
+import ./roster {
+  Roster, count_at, count_officers, count_on_duty, is_laid_out_for, list_places, one_fewer,
+  places_of, size_of, staffed, staffed_repeats,
+}
 import ./search { Solution }
-import ./staffing { count_on_duty, is_laid_out_for, pattern_positions, staffed, starters }
+import ./shapes { pattern_positions, to_roster }
 import ./team { is_enough, no_smaller_team }
 
 pub fn report(request: Request, solution: Solution, mending: Mending? = none) -> Text {
@@ -42,7 +46,7 @@ pub fn report(request: Request, solution: Solution, mending: Mending? = none) ->
     sections += change_tables(request, mended)
   }
 
-  printed = mending?.roster else starters(request.patterns, solution)
+  printed = mending?.roster else to_roster(solution.problem, solution.tally)
   sections += [
     unicode.format_table(pattern_rows(request, printed), [:left, :right, :left]),
     table_of_numbers(day_rows(request, solution.problem.needs, printed)),
@@ -63,7 +67,7 @@ pub proof fn page_does_no_harm(request: Request, solution: Solution) {
   // A planner who follows the starts on the page is never short, on any day to come. A mended
   // roster has its own claims, in changes.stet.
   claim every day: Size {
-    if starters(request.patterns, solution) returns printed {
+    if to_roster(solution.problem, solution.tally) returns printed {
       staffed(request.patterns, printed, day) >= request.days[day % request.days.size].need
     }
   } by {
@@ -159,7 +163,7 @@ fn drift_warning(need_count: Size, cycle: Size) -> Text {
     + "If that isn't meant, give whole weeks, with 0 for a day that needs nobody.\n"
 }
 
-fn pattern_rows(request: Request, printed: [List<Int>]) -> List<List<Text>> {
+fn pattern_rows(request: Request, printed: Roster) -> List<List<Text>> {
   proved require is_laid_out_for(request.patterns, printed)
   claim result.size == request.patterns.size + 1
   claim every at, counts in printed {
@@ -178,7 +182,7 @@ fn pattern_rows(request: Request, printed: [List<Int>]) -> List<List<Text>> {
 }
 
 // `needs` has an entry for each day of the cycle.
-fn day_rows(request: Request, needs: [Need], printed: [List<Int>]) -> List<List<Text>> {
+fn day_rows(request: Request, needs: [Need], printed: Roster) -> List<List<Text>> {
   proved require is_laid_out_for(request.patterns, printed)
   claim result.size == needs.size + 2
   claim every day, need in needs {
@@ -210,8 +214,8 @@ fn day_rows(request: Request, needs: [Need], printed: [List<Int>]) -> List<List<
   rows
 }
 
-spec fn shows_starts(cells: [Text], by_pattern: [List<Int>], day: Int) -> Bool {
-  cells.size == by_pattern.size and every at, counts in by_pattern {
+spec fn shows_starts(cells: [Text], printed: Roster, day: Int) -> Bool {
+  cells.size == printed.size and every at, counts in printed {
     if counts.get(day) is some(count) {
       cells[at] == decimal_with_commas(count)
     } else {

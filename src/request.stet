@@ -2,15 +2,14 @@
 import unicode
 import ./pattern { Pattern }
 import ./problem { Need, Problem, max_need }
-import ./staffing { is_laid_out_for }
+import ./roster { Roster, is_laid_out_for }
 
 // `in_use` is none unless there's a roster to mend.
 pub data Request { days: List<Day>, patterns: List<Pattern>, in_use: InUse? }
   where days.size > 0 and patterns.size > 0
 
-// `roster` says, for each pattern, how many start it on each of its days. `hire` is how many
-// recruits join it, if the planner has said.
-pub data InUse { roster: List<List<Int>>, hire: Size? }
+// `hire` is how many recruits join the roster, if the planner has said.
+pub data InUse { roster: Roster, hire: Size? }
 
 pub data Day { name: Text?, need: Need }
 pub data Mistake { message: Text }

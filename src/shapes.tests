@@ -1,5 +1,6 @@
 import random
 import ./examples { random_pattern }
+import ./roster { count_on_duty }
 
 test "sharing counts between starts that work the same days loses no officer or duty" (seed: u64) {
   var rng = random.new(seed)
@@ -8,11 +9,11 @@ test "sharing counts between starts that work the same days loses no officer or 
     random_pattern(edit rng, length)
   })
 
-  counts = patterns.map(pattern => pattern.days.map(_ => rng.below(100)))
+  roster = patterns.map(pattern => pattern.days.map(_ => rng.below(100)))
   problem = Problem([1], patterns)
-  tally = by_start(problem, counts)
-  expect tally.sum() == counts.sum(starting => starting.sum())
+  tally = to_tally(problem, roster)
+  expect tally.sum() == roster.sum(counts => counts.sum())
   for day in 0..problem.needs.size {
-    expect problem.on_duty(tally, day) == count_on_duty(patterns, counts, day)
+    expect problem.on_duty(tally, day) == count_on_duty(patterns, roster, day)
   }
 }
