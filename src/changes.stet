@@ -3,11 +3,21 @@ part of report
 
 import ./goal { Goal }
 
+// It's for the planner's own question, and nobody is hired or moved without cause.
 pub spec fn answers(mending: Mending, request: Request, solution: Solution) -> Bool {
+  goal = mending.goal
   request.in_use is some(in_use)
-    and mending.goal.now == in_use.roster
-    and mending.follows(request.patterns, in_use.hire, solution)
-    and if mending.goal.is_covered_by(in_use.roster) { mending.goal.moved(mending.roster) == 0 }
+    and goal.needs == solution.problem.needs
+    and goal.patterns == request.patterns
+    and goal.now == in_use.roster
+    and goal.hire == in_use.hire
+    and size_of(mending.roster)
+      == if in_use.hire is some(recruits) {
+        size_of(in_use.roster) + recruits
+      } else {
+        max(size_of(in_use.roster), solution.tally.sum())
+      }
+    and if goal.is_covered_by(in_use.roster) { goal.moved(mending.roster) == 0 }
 }
 
 // The harms that must never come of trusting a mended roster, in terms of what the planner entered.

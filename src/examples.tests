@@ -13,9 +13,9 @@ pub fn problem_of(needs: [Need], patterns: [Str]) -> Problem {
   Problem(needs, patterns.map(text => Pattern.parse(text)))
 }
 
-pub fn goal_of(needs: [Need], patterns: [Str], now: Roster, size: Int) -> Goal {
+pub fn goal_of(needs: [Need], patterns: [Str], now: Roster, hire: Size? = none) -> Goal {
   parsed = patterns.map(text => Pattern.parse(text))
-  Goal { needs: Problem(needs, parsed).needs, patterns: parsed, now, size }
+  Goal { needs: Problem(needs, parsed).needs, patterns: parsed, now, hire }
 }
 
 // The textbook example of a post office, which takes 22 1/3 in fractions and 23 in whole people.

@@ -1,4 +1,4 @@
-// Writes a goal as inequalities, whose lowest whole point is the roster that's preferred.
+// Writes a goal as inequalities, whose lowest whole point is the preferred roster of a given size.
 //
 // The variables are in the order of preference: the number moved, the largest spare, and then minus
 // the officers on each start, so that more is lower. Last comes how far each start's count falls.
@@ -19,10 +19,18 @@ const moved_variable = 0
 const spare_variable = 1
 const first_start = 2
 
-// Every roster that meets the goal is a point, so a bound on the points is a bound on the moves.
-pub spec fn stands_for(given: [Frozen<Inequality>], goal: Goal) -> Bool {
+// Every covering roster of this size is a point, so a bound on the points is a bound on the moves.
+pub spec fn stands_for(given: [Frozen<Inequality>], goal: Goal, size: Int) -> Bool {
   every roster: Roster {
-    if goal.is_met_by(roster) { all_hold_at(point_of(goal, roster), given) }
+    if goal.is_covered_by(roster) and size_of(roster) == size {
+      all_hold_at(point_of(goal, roster), given)
+    }
+  }
+}
+
+spec fn hold_at_any_size(given: [Frozen<Inequality>], goal: Goal) -> Bool {
+  every roster: Roster {
+    if goal.is_covered_by(roster) { all_hold_at(point_of(goal, roster), given) }
   }
 }
 
@@ -31,29 +39,31 @@ pub spec fn point_of(goal: Goal, roster: Roster) -> Point {
   claim value_at(result, 0) == goal.moved(roster)
 
   places = places_of(goal.patterns, goal.patterns.size)
-  values = [goal.moved(roster), goal.size]
+  values = [goal.moved(roster), size_of(roster)]
     + places.map(place => -count_at(roster, place.0, place.1))
     + places.map(place => goal.fall(roster, place.0, place.1))
   Point { values }
 }
 
-pub fn formulate(goal: Goal) -> Cutting {
+pub fn formulate(goal: Goal, size: Int) -> Cutting {
   proved require is_laid_out_for(goal.patterns, goal.now)
-  claim stands_for(result.given, goal)
+  claim stands_for(result.given, goal, size)
 
   places = list_places(goal.patterns)
-  var given = moving(goal, places) + employing(goal, places)
+  var given = moving(goal, places) + employing(goal, places, size)
   for days in alike_days(goal) {
-    invariant stands_for(given, goal)
+    invariant stands_for(given, goal, size)
 
     busiest = days.max_by(day => goal.needs[day]) else panic("a group has a day")
     quietest = days.min_by(day => goal.needs[day]) else panic("a group has a day")
     given += [covering(goal, places, busiest), sparing(goal, places, quietest)]
   }
 
-  floors = [0, 0] + places.map(_ => -goal.size) + places.map(_ => 0)
+  floors = [0, 0] + places.map(_ => -size) + places.map(_ => 0)
   prove every roster: Roster {
-    if goal.is_met_by(roster) { is_above(point_of(goal, roster), floors) }
+    if goal.is_covered_by(roster) and size_of(roster) == size {
+      is_above(point_of(goal, roster), floors)
+    }
   } by {
     reads_back(goal, roster, places)
   }
@@ -79,7 +89,7 @@ pub fn alike_days(goal: Goal) -> List<List<Size>> {
 // No count is negative or falls by more than its fall, and the falls add up to the number moved.
 fn moving(goal: Goal, places: [Place]) -> List<Frozen<Inequality>> {
   proved require is_listed(goal, places)
-  claim stands_for(result, goal)
+  claim hold_at_any_size(result, goal)
 
   first_fall = first_start + places.size
   var given = List<Frozen<Inequality>>()
@@ -88,7 +98,7 @@ fn moving(goal: Goal, places: [Place]) -> List<Frozen<Inequality>> {
     fall = Term { variable: first_fall + at, factor: :small(1) }
     more = [at_least([count], 0), at_least([count, fall], goal.now[place.0][place.1])]
     prove every roster: Roster {
-      if goal.is_met_by(roster) { all_hold_at(point_of(goal, roster), more) }
+      if goal.is_covered_by(roster) { all_hold_at(point_of(goal, roster), more) }
     } by {
       reads_back(goal, roster, places)
     }
@@ -100,7 +110,7 @@ fn moving(goal: Goal, places: [Place]) -> List<Frozen<Inequality>> {
   moved = Term { variable: moved_variable, factor: :small(1) }
   total = at_least([moved] + terms_from(first_fall, factors), 0)
   prove every roster: Roster {
-    if goal.is_met_by(roster) { total.holds_at(point_of(goal, roster)) }
+    if goal.is_covered_by(roster) { total.holds_at(point_of(goal, roster)) }
   } by {
     falls_add_up(goal, roster, places, factors)
   }
@@ -108,17 +118,17 @@ fn moving(goal: Goal, places: [Place]) -> List<Frozen<Inequality>> {
   given + [total]
 }
 
-// The roster has no fewer officers than the goal's size, and no more.
-fn employing(goal: Goal, places: [Place]) -> List<Frozen<Inequality>> {
+// The roster has no fewer officers than `size`, and no more.
+fn employing(goal: Goal, places: [Place], size: Int) -> List<Frozen<Inequality>> {
   proved require is_listed(goal, places)
-  claim stands_for(result, goal)
+  claim stands_for(result, goal, size)
 
-  [at_least(officers(goal, places, 1), goal.size), at_least(officers(goal, places, -1), -goal.size)]
+  [at_least(officers(goal, places, 1), size), at_least(officers(goal, places, -1), -size)]
 }
 
 fn covering(goal: Goal, places: [Place], day: Size) -> Frozen<Inequality> {
   proved require is_listed(goal, places)
-  claim stands_for([result], goal)
+  claim hold_at_any_size([result], goal)
 
   at_least(on_duty(goal, places, day, 1), goal.needs[day])
 }
@@ -126,7 +136,7 @@ fn covering(goal: Goal, places: [Place], day: Size) -> Frozen<Inequality> {
 fn sparing(goal: Goal, places: [Place], day: Size) -> Frozen<Inequality> {
   proved require is_listed(goal, places)
   claim every roster: Roster {
-    if goal.is_met_by(roster) { result.holds_at(point_of(goal, roster)) }
+    if goal.is_covered_by(roster) { result.holds_at(point_of(goal, roster)) }
   } by {
     staffed_at_most_all(goal.patterns, roster, day)
   }
@@ -140,13 +150,15 @@ type Sign = Int where it == 1 or it == -1
 fn officers(goal: Goal, places: [Place], sign: Sign) -> List<Term> {
   proved require is_listed(goal, places)
   claim every roster: Roster {
-    if goal.is_met_by(roster) { total_at(point_of(goal, roster), result) == sign * goal.size }
+    if goal.is_covered_by(roster) {
+      total_at(point_of(goal, roster), result) == sign * size_of(roster)
+    }
   }
 
   factors = places.map(_ => Whole.small(-sign))
   prove every roster: Roster {
-    if goal.is_met_by(roster) {
-      dot(point_of(goal, roster), first_start, factors, factors.size) == sign * goal.size
+    if goal.is_covered_by(roster) {
+      dot(point_of(goal, roster), first_start, factors, factors.size) == sign * size_of(roster)
     }
   } by {
     counts_add_up(goal, roster, places, factors, sign)
@@ -158,7 +170,7 @@ fn officers(goal: Goal, places: [Place], sign: Sign) -> List<Term> {
 fn on_duty(goal: Goal, places: [Place], day: Size, sign: Sign) -> List<Term> {
   proved require is_listed(goal, places)
   claim every roster: Roster {
-    if goal.is_met_by(roster) {
+    if goal.is_covered_by(roster) {
       total_at(point_of(goal, roster), result) == sign * staffed(goal.patterns, roster, day)
     }
   }
@@ -166,7 +178,7 @@ fn on_duty(goal: Goal, places: [Place], day: Size, sign: Sign) -> List<Term> {
   factors =
     places.map(place => Whole.small(if works(goal.patterns, place, day) { -sign } else { 0 }))
   prove every roster: Roster {
-    if goal.is_met_by(roster) {
+    if goal.is_covered_by(roster) {
       dot(point_of(goal, roster), first_start, factors, factors.size)
         == sign * staffed(goal.patterns, roster, day)
     }
@@ -216,19 +228,19 @@ proof fn sum_by_pattern(
 }
 
 proof fn reads_back(goal: Goal, roster: Roster, places: [Place]) {
-  require is_listed(goal, places), goal.is_met_by(roster)
+  require is_listed(goal, places), goal.is_covered_by(roster)
   claim every at, place in places {
     value_at(point_of(goal, roster), first_start + at) == -count_at(roster, place.0, place.1)
       and value_at(point_of(goal, roster), first_start + places.size + at)
         == goal.fall(roster, place.0, place.1)
   }
 
-  claim every place in places { 0 <= count_at(roster, place.0, place.1) <= goal.size }
-  claim goal.moved(roster) >= 0 and goal.size >= 0
+  claim every place in places { 0 <= count_at(roster, place.0, place.1) <= size_of(roster) }
+  claim goal.moved(roster) >= 0 and size_of(roster) >= 0
 }
 
 proof fn falls_add_up(goal: Goal, roster: Roster, places: [Place], factors: [Whole]) {
-  require is_listed(goal, places), goal.is_met_by(roster)
+  require is_listed(goal, places), goal.is_covered_by(roster)
   require factors.size == places.size, every factor in factors { factor.value() == -1 }
   claim dot(point_of(goal, roster), first_start + places.size, factors, factors.size)
     == -goal.moved(roster)
@@ -250,9 +262,9 @@ proof fn falls_add_up(goal: Goal, roster: Roster, places: [Place], factors: [Who
 }
 
 proof fn counts_add_up(goal: Goal, roster: Roster, places: [Place], factors: [Whole], sign: Sign) {
-  require is_listed(goal, places), goal.is_met_by(roster)
+  require is_listed(goal, places), goal.is_covered_by(roster)
   require factors.size == places.size, every factor in factors { factor.value() == -sign }
-  claim dot(point_of(goal, roster), first_start, factors, factors.size) == sign * goal.size
+  claim dot(point_of(goal, roster), first_start, factors, factors.size) == sign * size_of(roster)
 
   reads_back(goal, roster, places)
   dot_by_place(
@@ -283,7 +295,7 @@ proof fn duties_add_up(
   sign: Sign,
   day: Size,
 ) {
-  require is_listed(goal, places), goal.is_met_by(roster), factors.size == places.size
+  require is_listed(goal, places), goal.is_covered_by(roster), factors.size == places.size
   require every at, place in places {
     factors[at].value() == if is_on_duty(goal.patterns, place, day) { -sign } else { 0 }
   }

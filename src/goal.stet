@@ -6,35 +6,27 @@ import ./roster {
   size_of, staffed,
 }
 
-// `needs` has an entry for each day of the cycle. If the planner has fixed the intake, `size` may
-// be far more than it takes to cover.
-pub data Goal {
-  needs: List<Need>,
-  patterns: List<Pattern>,
-  now: Roster,
-  size: Int,
-  is_intake_fixed: Bool = false,
-}
+// `needs` has an entry for each day of the cycle. `hire` is the number of recruits, if the planner
+// has fixed it, and may be far more than it takes to cover.
+pub data Goal { needs: List<Need>, patterns: List<Pattern>, now: Roster, hire: Size? }
 
 pub spec fn Goal.is_covered_by(self, roster: Roster) -> Bool {
   is_laid_out_for(@patterns, roster)
     and every day, need in @needs { staffed(@patterns, roster, day) >= need }
 }
 
+// The roster covers, lets nobody go, and takes just the recruits if their number is fixed.
 pub spec fn Goal.is_met_by(self, roster: Roster) -> Bool {
-  @is_covered_by(roster) and size_of(roster) == @size
+  @is_covered_by(roster)
+    and if @hire is some(recruits) {
+      size_of(roster) == size_of(@now) + recruits
+    } else {
+      size_of(roster) >= size_of(@now)
+    }
 }
 
-// Hires may be struck off, but the officers in use and a fixed intake are kept.
-pub fn Goal.smallest_size(self) -> Int {
-  if @is_intake_fixed { @size } else { count_officers(@now) }
-}
-
-// It's the same goal, but may have fewer hires.
-pub spec fn Goal.is_cut_from(self, largest: Goal) -> Bool {
-  self == Goal { ..largest, size: @size }
-    and (@size == largest.size or (not @is_intake_fixed and size_of(@now) <= @size < largest.size))
-}
+// The officers in use and any fixed intake, none of whom may be struck off.
+pub fn Goal.smallest_size(self) -> Int { count_officers(@now) + (@hire else 0) }
 
 // Taking one officer off any start would leave a day short.
 pub spec fn Goal.needs_everyone(self, roster: Roster) -> Bool {
@@ -63,9 +55,10 @@ pub spec fn Goal.fall(self, roster: Roster, at: Int, first: Int) -> Int {
   max(count_at(@now, at, first) - count_at(roster, at, first), 0)
 }
 
-pub spec fn Goal.moves_at_least(self, count: Int) -> Bool {
+// No roster of this size covers with fewer than `count` moved.
+pub spec fn Goal.moves_at_least(self, size: Int, count: Int) -> Bool {
   every roster: Roster {
-    if @is_met_by(roster) { @moved(roster) >= count }
+    if @is_covered_by(roster) and size_of(roster) == size { @moved(roster) >= count }
   }
 }
 
@@ -137,5 +130,6 @@ pub fn Goal.accepts(self, roster: Roster) -> Bool {
     if counts.size != @patterns[at].days.size or counts.any(count => count < 0) { return false }
   }
 
-  count_officers(roster) == @size and @spare(roster).all(spare => spare >= 0)
+  extra = count_officers(roster) - @smallest_size()
+  (extra == 0 or (extra > 0 and @hire is none)) and @spare(roster).all(spare => spare >= 0)
 }

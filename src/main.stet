@@ -2,12 +2,13 @@
 import cli
 import io
 import system
+import ./goal { Goal }
 import ./mending { mend }
 import ./report { report, too_few }
 import ./request { InUse, Mistake, Request }
 import ./roster { count_officers }
 import ./search
-import ./shapes { to_tally }
+import ./shapes { to_roster, to_tally }
 
 // Finds the fewest officers who can cover each day's need, and shows why fewer won't do. Give a
 // NEED for each day, with or without a name. The needs and the patterns both repeat for ever.
@@ -74,10 +75,11 @@ fn answer(options: Options) -> Text {
     solution.reach_for(fewest, in_use, () => has_passed(time_limit / 4 * 3, began))
   }
 
-  mending = mend(request.patterns, now, solution, () => has_passed(time_limit, began), hire)
+  goal = Goal { needs: problem.needs, patterns: problem.patterns, now, hire }
+  mending = mend(goal, to_roster(problem, solution.tally), () => has_passed(time_limit, began))
 
   // If mending struck off hires, the headcount follows.
-  if mending.goal.size < solution.headcount() { solution.offer(to_tally(problem, mending.roster)) }
+  if mending.size() < solution.headcount() { solution.offer(to_tally(problem, mending.roster)) }
 
   report(request, solution, mending)
 }

@@ -3,120 +3,80 @@
 import ./draft { Draft }
 import ./formulation { alike_days, counts_at, formulate, stands_for }
 import ./goal { Goal }
-import ./pattern { Pattern }
 import ./problem { Problem, Start }
 import ./roster { Roster, count_officers, is_laid_out_for, size_of }
-import ./search { Solution }
-import ./shapes { to_roster }
 import ./walk { Walk }
 
 pub type Mending {
   pub readonly goal: Goal,
   pub readonly roster: Roster,
-  pub readonly lower_bound: Int,  // on the number moved
+  pub readonly lower_bound: Int,  // on the number moved by any roster of the same size
 }
   claim is_laid_out_for(@goal.patterns, @goal.now)
   claim @goal.is_met_by(@roster)
-  claim @goal.moves_at_least(@lower_bound)
-  claim if not @goal.is_intake_fixed and @goal.size > size_of(@goal.now) {
+  claim @goal.moves_at_least(size_of(@roster), @lower_bound)
+  claim if @goal.hire is none and size_of(@roster) > size_of(@goal.now) {
     @goal.needs_everyone(@roster)
   }
 
-  claim every method { @goal.is_cut_from(old @goal) }
   claim every method {
-    if @goal.size == old @goal.size { @goal.moved(@roster) <= old @goal.moved(@roster) }
+    @goal == old @goal and size_of(@roster) <= size_of(old @roster)
+  }
+  claim every method {
+    if size_of(@roster) == size_of(old @roster) { @goal.moved(@roster) <= old @goal.moved(@roster) }
   }
 
-// It's for the same needs and patterns, and nobody is let go or hired without cause.
-pub spec fn Mending.follows(self, patterns: [Pattern], hire: Size?, solution: Solution) -> Bool {
-  @goal.needs == solution.problem.needs
-    and @goal.patterns == patterns
-    and @goal.is_intake_fixed == (hire is not none)
-    and @goal.size
-      == if hire is some(recruits) {
-        size_of(@goal.now) + recruits
-      } else {
-        max(size_of(@goal.now), solution.tally.sum())
-      }
-}
+pub fn Mending.size(self) -> Int { count_officers(@roster) }
 
-// `should_stop` is asked between steps of the work. With no `hire`, it hires as few as it can, so
-// the new roster may be smaller than the solution's.
-pub fn mend(
-  patterns: [Pattern],
-  now: Roster,
-  solution: Solution,
-  should_stop: fn() -> Bool,
-  hire: Size? = none,
-) -> Mending {
-  proved require is_laid_out_for(patterns, now)
-  proved require if hire is some(recruits) { size_of(now) + recruits >= solution.tally.sum() }
-  claim result.goal.needs == solution.problem.needs
-  claim result.goal.is_intake_fixed == (hire is not none)
-  claim result.goal.patterns == patterns and result.goal.now == now
-  claim if hire is some(recruits) {
-    result.goal.size == size_of(now) + recruits
-  } else {
-    size_of(now) <= result.goal.size <= max(size_of(now), solution.tally.sum())
+// `found` is any roster that covers, to fall back on. The new roster is no larger than that, unless
+// it takes more to keep everyone. `should_stop` is asked between steps of the work.
+pub fn mend(goal: Goal, found: Roster, should_stop: fn() -> Bool) -> Mending {
+  proved require is_laid_out_for(goal.patterns, goal.now)
+  proved require if goal.hire is some(recruits) { size_of(goal.now) + recruits >= size_of(found) }
+  claim result.goal == goal
+  claim if goal.hire is none {
+    size_of(result.roster) <= max(size_of(goal.now), size_of(found))
   }
 
-  claim if result.goal.is_met_by(now) { result.roster == now }
-  claim if result.goal.is_covered_by(now) { result.goal.moved(result.roster) == 0 }
+  claim if goal.is_met_by(goal.now) { result.roster == goal.now }
+  claim if goal.is_covered_by(goal.now) { goal.moved(result.roster) == 0 }
 
-  size_now = count_officers(now)
-  goal = Goal {
-    needs: solution.problem.needs,
-    patterns,
-    now,
-    size: size_now + (hire else max(solution.headcount() - size_now, 0)),
-    is_intake_fixed: hire is not none,
-  }
-
-  if Goal { ..goal, size: goal.smallest_size() }.accepts(now) { return Mending(goal, now) }
-
-  prove if goal.is_covered_by(now) { goal.is_intake_fixed }
+  if goal.accepts(goal.now) { return Mending(goal, goal.now) }
 
   // Decent rosters come first, in case there's no time to solve anything.
   var walk = Walk(Draft(shortened(goal)))
-  var mending = Mending(goal, first_roster(goal, solution, edit walk))
-  mending.round(edit walk, flat(now), should_stop)
-  while not should_stop() {
-    invariant mending.goal.is_cut_from(goal)
-    invariant if goal.is_covered_by(now) { mending.goal.moved(mending.roster) == 0 }
+  var mending = Mending(goal, first_roster(goal, found, edit walk))
+  if mending.size() > max(goal.smallest_size(), count_officers(found)) {
+    panic("a proposed roster hires more than the one that was found")
+  }
 
-    size = mending.goal.size
+  mending.look_near(edit walk, flat(goal.now), should_stop)
+  while not should_stop() {
+    size = mending.size()
     mending.improve(edit walk, should_stop)
-    if mending.goal.size == size { break }
+    if mending.size() == size { break }
   }
 
   mending
 }
 
 // If the roster in use covers every day, the recruits just join it.
-fn first_roster(goal: Goal, solution: Solution, edit walk: Walk) -> Roster {
-  proved require is_laid_out_for(goal.patterns, goal.now), goal.size >= size_of(goal.now)
+fn first_roster(goal: Goal, found: Roster, edit walk: Walk) -> Roster {
+  proved require is_laid_out_for(goal.patterns, goal.now)
   claim if goal.is_covered_by(goal.now) { goal.moved(result) == 0 }
 
-  if goal.spare(goal.now).any(spare => spare < 0) {
-    return fitted(goal, edit walk, flat(to_roster(solution.problem, solution.tally)))
-  }
-
+  if goal.spare(goal.now).any(spare => spare < 0) { return fitted(goal, edit walk, flat(found)) }
   var roster = goal.now
-  roster[0][0] += goal.size - count_officers(goal.now)
+  roster[0][0] += goal.hire else 0
   roster
 }
 
-// If the roster hires fewer than `largest` allows, the goal shrinks to its size.
-fn Mending.new(largest: Goal, roster: Roster) -> Mending {
-  proved require is_laid_out_for(largest.patterns, largest.now)
-  claim result.goal.is_cut_from(largest) and result.roster == roster
+fn Mending.new(goal: Goal, roster: Roster) -> Mending {
+  proved require is_laid_out_for(goal.patterns, goal.now)
+  claim result.goal == goal and result.roster == roster
 
-  goal = Goal { ..largest, size: count_officers(roster) }
-  if not (largest.smallest_size() <= goal.size <= largest.size and goal.accepts(roster)) {
-    panic("a proposed roster doesn't meet the goal")
-  }
-
-  if goal.size > largest.smallest_size() and not goal.is_lean(roster) {
+  if not goal.accepts(roster) { panic("a proposed roster doesn't meet the goal") }
+  if count_officers(roster) > goal.smallest_size() and not goal.is_lean(roster) {
     panic("a proposed roster hires someone who isn't needed")
   }
 
@@ -125,23 +85,24 @@ fn Mending.new(largest: Goal, roster: Roster) -> Mending {
 
 // Ends early if a smaller roster turns up, since the inequalities are for just one size.
 fn Mending.improve(edit self, edit walk: Walk, should_stop: fn() -> Bool) {
-  size = @goal.size
-  var cutting = formulate(@goal)
-  while @goal.size == size {
+  size = @size()
+  var cutting = formulate(@goal, size)
+  while @size() == size {
     // Every roster stays among the solver's points, so its bound is a bound on the moves.
-    invariant @goal.is_cut_from(old @goal) and stands_for(cutting.given, old @goal)
+    invariant @goal == old @goal and stands_for(cutting.given, @goal, size)
 
     is_solved = cutting.solve(should_stop)
     @lower_bound = cutting.lower_bound()
     if not is_solved { return }
     counts = counts_at(cutting.rounded_point())
     if not cutting.cut(should_stop) { return @offer(fitted(@goal, edit walk, counts)) }
-    @round(edit walk, counts, should_stop)
+    @look_near(edit walk, counts, should_stop)
   }
 }
 
-fn Mending.round(edit self, edit walk: Walk, rough: [Int], should_stop: fn() -> Bool) {
-  if walk.find_near(rough, @goal.size, should_stop) is some(counts) {
+// Looks for a better roster that's close to `rough`, which needn't cover or be the right size.
+fn Mending.look_near(edit self, edit walk: Walk, rough: [Int], should_stop: fn() -> Bool) {
+  if walk.find_near(rough, @size(), should_stop) is some(counts) {
     @offer(fitted(@goal, edit walk, counts, rough))
   }
 }
@@ -152,7 +113,7 @@ fn Mending.offer(edit self, roster: Roster) {
   better = Mending(@goal, roster)
 
   // The bound on the moves is for just one size.
-  if better.goal.size == @goal.size { @roster = roster } else { self = better }
+  if better.size() == @size() { @roster = roster } else { self = better }
 }
 
 // The lower rank is preferred, so hiring fewer comes before moving fewer.

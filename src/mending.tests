@@ -2,10 +2,17 @@ import random
 import ./countdown { Countdown }
 import ./examples { random_pattern }
 import ./model { best_mend }
+import ./pattern { Pattern }
 import ./problem { Need }
 import ./roster { count_on_duty }
-import ./search
-import ./shapes { to_tally }
+import ./search { Solution }
+import ./shapes { to_roster, to_tally }
+
+fn mend_after(solution: Solution, now: Roster, hire: Size?, edit countdown: Countdown) -> Mending {
+  problem = solution.problem
+  goal = Goal { needs: problem.needs, patterns: problem.patterns, now, hire }
+  mend(goal, to_roster(problem, solution.tally), () => countdown.is_up())
+}
 
 // Mends for so many checks of the time, or until it's finished.
 fn mended(
@@ -17,7 +24,7 @@ fn mended(
 ) -> Mending {
   solution = search.solve(Problem(needs.map(need => Need(need)), patterns), () => false)
   var countdown = Countdown { limit: checks }
-  mend(patterns, now, solution, () => countdown.is_up(), hire)
+  mend_after(solution, now, hire, edit countdown)
 }
 
 test "the roster matches the slow model, and the bound holds wherever it's stopped" (
@@ -32,16 +39,16 @@ test "the roster matches the slow model, and the bound holds wherever it's stopp
   now = patterns.map(pattern => pattern.days.map(_ => rng.between(0, 1) * rng.between(0, 3)))
 
   days = patterns.map(pattern => pattern.days)
-  usual = mended(needs, patterns, now, 0).goal
-  hire: Size? = if is_hiring { Size(usual.size - flat(now).sum() + rng.below(3)) } else { none }
+  usual = mended(needs, patterns, now, 0)
+  hire: Size? = if is_hiring { Size(usual.size() - flat(now).sum() + rng.below(3)) } else { none }
   finished = mended(needs, patterns, now, none, hire)
   goal = finished.goal
-  if hire is some(recruits) { expect goal.size == flat(now).sum() + recruits }
-  (roster, moved) = best_mend(needs, days, goal.needs.size, flat(now), goal.size)
+  if hire is some(recruits) { expect finished.size() == flat(now).sum() + recruits }
+  (roster, moved) = best_mend(needs, days, goal.needs.size, flat(now), finished.size())
   expect flat(finished.roster) == roster and finished.lower_bound == moved
 
   stopped = mended(needs, patterns, now, Int(checks) % 30, hire)
-  expect goal.accepts(stopped.roster)
+  expect goal.accepts(stopped.roster) and stopped.size() == finished.size()
   expect stopped.lower_bound <= moved <= goal.count_moved(stopped.roster)
 }
 
@@ -70,7 +77,7 @@ test "a week on everyday patterns takes few steps, however many officers there a
   solution = search.solve(Problem(needs.map(need => Need(need)), patterns), () => countdown.is_up())
 
   countdown.limit = 50_000
-  mending = mend(patterns, now, solution, () => countdown.is_up())
+  mending = mend_after(solution, now, none, edit countdown)
   expect countdown.asked < 50_000
   expect mending.goal.count_moved(mending.roster) == mending.lower_bound
 }
@@ -91,7 +98,7 @@ test "recruits move nobody in a roster that covers, wherever it's stopped" (seed
   problem = Problem(needs.map(need => Need(need)), patterns)
   solution = search.solve(problem, () => true, to_tally(problem, now))
   var countdown = Countdown { limit: Int(checks) % 30 }
-  roster = flat(mend(patterns, now, solution, () => countdown.is_up(), hire).roster)
+  roster = flat(mend_after(solution, now, hire, edit countdown).roster)
 
   expect roster.sum() == flat(now).sum() + hire
   for start, count in flat(now) { expect roster[start] >= count }
