@@ -13,6 +13,7 @@ import ./roster {
   Place, Roster, count_at, is_laid_out_for, list_places, places_of, size_of, staffed, staffed_by,
   working,
 }
+import ./shapes { FlatRoster }
 import ./whole { Whole }
 
 const moved_variable = 0
@@ -71,12 +72,13 @@ pub fn formulate(goal: Goal, size: Int) -> Cutting {
   Cutting(floors, given)
 }
 
-// How many officers take each start at this point, in the order of the patterns and their days.
-pub fn counts_at(point: [Whole]) -> List<Int> {
+// How many officers take each start at this point.
+pub fn flat_at(point: [Whole]) -> FlatRoster {
   start_count = (point.size - first_start) / 2
-  point[first_start..first_start + start_count].map(
+  by_place = point[first_start..first_start + start_count].map(
     value => value.times(-1).to_integer().to_int() else panic("a count is at most the size")
   )
+  FlatRoster { by_place }
 }
 
 // Groups the days of the cycle on which every pattern is at the same stage.

@@ -3,7 +3,7 @@ import ./examples { goal_of }
 fn solved(goal: Goal, size: Int) -> (Int, List<Int>) {
   var cutting = formulate(goal, size)
   while cutting.solve(() => false) and cutting.cut(() => false) {}
-  (cutting.lower_bound(), counts_at(cutting.rounded_point()))
+  (cutting.lower_bound(), flat_at(cutting.rounded_point()).by_place)
 }
 
 test "the lowest point moves the fewest" {

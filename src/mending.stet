@@ -1,11 +1,10 @@
 // Mends the roster in use. The cuts only reach a whole roster at the very end, so each answer in
 // fractions is rounded along the way. There's a roster and a true bound whenever it's stopped.
-import ./draft { Draft }
-import ./formulation { alike_days, counts_at, formulate, stands_for }
+import ./fitting { Fitter }
+import ./formulation { flat_at, formulate, stands_for }
 import ./goal { Goal }
-import ./problem { Problem, Start }
 import ./roster { Roster, count_officers, is_laid_out_for, size_of }
-import ./walk { Walk }
+import ./shapes { FlatRoster, to_flat }
 
 pub type Mending {
   pub readonly goal: Goal,
@@ -44,16 +43,16 @@ pub fn mend(goal: Goal, found: Roster, should_stop: fn() -> Bool) -> Mending {
   if goal.accepts(goal.now) { return Mending(goal, goal.now) }
 
   // Decent rosters come first, in case there's no time to solve anything.
-  var walk = Walk(Draft(shortened(goal)))
-  var mending = Mending(goal, first_roster(goal, found, edit walk))
+  var fitter = Fitter(goal)
+  var mending = Mending(goal, first_roster(goal, found, edit fitter))
   if mending.size() > max(goal.smallest_size(), count_officers(found)) {
     panic("a proposed roster hires more than the one that was found")
   }
 
-  mending.look_near(edit walk, flat(goal.now), should_stop)
+  mending.look_near(edit fitter, to_flat(goal.now), should_stop)
   while not should_stop() {
     size = mending.size()
-    mending.improve(edit walk, should_stop)
+    mending.improve(edit fitter, should_stop)
     if mending.size() == size { break }
   }
 
@@ -61,11 +60,11 @@ pub fn mend(goal: Goal, found: Roster, should_stop: fn() -> Bool) -> Mending {
 }
 
 // If the roster in use covers every day, the recruits just join it.
-fn first_roster(goal: Goal, found: Roster, edit walk: Walk) -> Roster {
+fn first_roster(goal: Goal, found: Roster, edit fitter: Fitter) -> Roster {
   proved require is_laid_out_for(goal.patterns, goal.now)
   claim if goal.is_covered_by(goal.now) { goal.moved(result) == 0 }
 
-  if goal.spare(goal.now).any(spare => spare < 0) { return fitted(goal, edit walk, flat(found)) }
+  if goal.spare(goal.now).any(spare => spare < 0) { return fitter.fit(to_flat(found)) }
   var roster = goal.now
   roster[0][0] += goal.hire else 0
   roster
@@ -84,7 +83,7 @@ fn Mending.new(goal: Goal, roster: Roster) -> Mending {
 }
 
 // Ends early if a smaller roster turns up, since the inequalities are for just one size.
-fn Mending.improve(edit self, edit walk: Walk, should_stop: fn() -> Bool) {
+fn Mending.improve(edit self, edit fitter: Fitter, should_stop: fn() -> Bool) {
   size = @size()
   var cutting = formulate(@goal, size)
   while @size() == size {
@@ -94,17 +93,15 @@ fn Mending.improve(edit self, edit walk: Walk, should_stop: fn() -> Bool) {
     is_solved = cutting.solve(should_stop)
     @lower_bound = cutting.lower_bound()
     if not is_solved { return }
-    counts = counts_at(cutting.rounded_point())
-    if not cutting.cut(should_stop) { return @offer(fitted(@goal, edit walk, counts)) }
-    @look_near(edit walk, counts, should_stop)
+    flat = flat_at(cutting.rounded_point())
+    if not cutting.cut(should_stop) { return @offer(fitter.fit(flat)) }
+    @look_near(edit fitter, flat, should_stop)
   }
 }
 
 // Looks for a better roster that's close to `rough`, which needn't cover or be the right size.
-fn Mending.look_near(edit self, edit walk: Walk, rough: [Int], should_stop: fn() -> Bool) {
-  if walk.find_near(rough, @size(), should_stop) is some(counts) {
-    @offer(fitted(@goal, edit walk, counts, rough))
-  }
+fn Mending.look_near(edit self, edit fitter: Fitter, rough: FlatRoster, should_stop: fn() -> Bool) {
+  if fitter.fit_near(rough, @size(), should_stop) is some(roster) { @offer(roster) }
 }
 
 // Keeps the roster if it's the best so far.
@@ -125,53 +122,6 @@ fn rank(goal: Goal, roster: Roster) -> (Int, Int, Int, List<Int>) {
     count_officers(roster),
     goal.count_moved(roster),
     largest_spare,
-    flat(roster).map(count => -count),
+    to_flat(roster).by_place.map(count => -count),
   )
-}
-
-// Makes a roster that hires nobody needlessly and lets nobody go, from counts that cover. The extra
-// officers stay where they are now, as far as they can. A fixed intake may leave many more, who go
-// where `rough` has them and are otherwise spread over every start.
-fn fitted(goal: Goal, edit walk: Walk, take counts: List<Int>, rough: [Int] = []) -> Roster {
-  if counts.sum() > goal.smallest_size() { counts = walk.trimmed(counts) }
-  size = max(counts.sum(), goal.smallest_size())
-  raise_toward(edit counts, flat(goal.now), size)
-  raise_toward(edit counts, rough, size)
-  (extra, starts) = (size - counts.sum(), counts.size)
-  for start in 0..starts {
-    counts[start] += (extra * (start + 1)).ceil_div(starts) - (extra * start).ceil_div(starts)
-  }
-
-  var roster = List<List<Int>>(), first = 0
-  for pattern in goal.patterns {
-    roster.push(copy counts[first..first + pattern.days.size])
-    first += pattern.days.size
-  }
-
-  roster
-}
-
-// Raises each count to what's wanted, until they add up to `size`.
-fn raise_toward(edit counts: List<Int>, wanted: [Int], size: Int) {
-  var extra = size - counts.sum()
-  for start, count in wanted {
-    added = min(extra, max(count - counts[start], 0))
-    counts[start] += added
-    extra -= added
-  }
-}
-
-fn flat(roster: Roster) -> List<Int> { roster.flat_map(counts => counts) }
-
-// The same problem with every start, and just the busiest of each group of days that are alike.
-fn shortened(goal: Goal) -> Problem {
-  Problem {
-    needs: alike_days(goal)
-      .map(days => days.map(day => goal.needs[day]).max() else panic("a group has a day")),
-    patterns: goal.patterns,
-    starts: goal.patterns.flat_map(pattern => List.filled_by(pattern.days.size, day => Start {
-      pattern,
-      day,
-    })),
-  }
 }

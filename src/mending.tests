@@ -3,7 +3,7 @@ import ./countdown { Countdown }
 import ./examples { random_pattern }
 import ./model { best_mend }
 import ./pattern { Pattern }
-import ./problem { Need }
+import ./problem { Need, Problem }
 import ./roster { count_on_duty }
 import ./search { Solution }
 import ./shapes { to_roster, to_tally }
@@ -40,12 +40,17 @@ test "the roster matches the slow model, and the bound holds wherever it's stopp
 
   days = patterns.map(pattern => pattern.days)
   usual = mended(needs, patterns, now, 0)
-  hire: Size? = if is_hiring { Size(usual.size() - flat(now).sum() + rng.below(3)) } else { none }
+  hire: Size? = if is_hiring {
+    Size(usual.size() - count_officers(now) + rng.below(3))
+  } else {
+    none
+  }
+
   finished = mended(needs, patterns, now, none, hire)
   goal = finished.goal
-  if hire is some(recruits) { expect finished.size() == flat(now).sum() + recruits }
-  (roster, moved) = best_mend(needs, days, goal.needs.size, flat(now), finished.size())
-  expect flat(finished.roster) == roster and finished.lower_bound == moved
+  if hire is some(recruits) { expect finished.size() == count_officers(now) + recruits }
+  (best, moved) = best_mend(needs, days, goal.needs.size, to_flat(now).by_place, finished.size())
+  expect to_flat(finished.roster).by_place == best and finished.lower_bound == moved
 
   stopped = mended(needs, patterns, now, Int(checks) % 30, hire)
   expect goal.accepts(stopped.roster) and stopped.size() == finished.size()
@@ -98,10 +103,9 @@ test "recruits move nobody in a roster that covers, wherever it's stopped" (seed
   problem = Problem(needs.map(need => Need(need)), patterns)
   solution = search.solve(problem, () => true, to_tally(problem, now))
   var countdown = Countdown { limit: Int(checks) % 30 }
-  roster = flat(mend_after(solution, now, hire, edit countdown).roster)
-
-  expect roster.sum() == flat(now).sum() + hire
-  for start, count in flat(now) { expect roster[start] >= count }
+  flat = to_flat(mend_after(solution, now, hire, edit countdown).roster)
+  expect flat.size() == count_officers(now) + hire
+  for at, count in to_flat(now).by_place { expect flat.by_place[at] >= count }
 }
 
 test "recruits are placed even if nobody is needed" {

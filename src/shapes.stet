@@ -3,9 +3,29 @@
 // - A `roster` is a Roster, with a list of counts for each pattern. It's what the planner sees.
 // - A `tally` is a list of Ints, with one for each of a Problem's starts, which leave out any start
 //   that works the same days as an earlier one. The search for the headcount uses it.
+// - A `flat` is a FlatRoster, with every start of every pattern in one list. Mending works on it.
 import ./pattern { Pattern }
 import ./problem { Problem, Start }
 import ./roster { Roster, is_laid_out_for, one_count_changes, size_of, staffed }
+
+// It has a number for each Place, in the order of the patterns and their days.
+pub data FlatRoster { by_place: List<Int> }
+
+pub fn FlatRoster.size(self) -> Int { @by_place.sum() }
+
+pub fn to_flat(roster: Roster) -> FlatRoster {
+  FlatRoster { by_place: roster.flat_map(counts => counts) }
+}
+
+pub fn from_flat(patterns: [Pattern], flat: FlatRoster) -> Roster {
+  var roster = List<List<Int>>(), first = 0
+  for pattern in patterns {
+    roster.push(copy flat.by_place[first..first + pattern.days.size])
+    first += pattern.days.size
+  }
+
+  roster
+}
 
 // The officers of starts that work the same days go to the earliest of them.
 pub fn to_roster(problem: Problem, tally: [Int]) -> Roster {

@@ -17,3 +17,10 @@ test "sharing counts between starts that work the same days loses no officer or 
     expect problem.on_duty(tally, day) == count_on_duty(patterns, roster, day)
   }
 }
+
+test "a flat roster lists every start in order, and can be grouped again" {
+  patterns = ["X.", "X", "X."].map(text => Pattern.parse(text))
+  roster: Roster = [[1, 2], [3], [4, 5]]
+  expect to_flat(roster).by_place == [1, 2, 3, 4, 5]
+  expect from_flat(patterns, to_flat(roster)) == roster
+}
