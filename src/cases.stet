@@ -58,9 +58,7 @@ pub fn Cases.current(self) -> [Range] { @open[@open.size - 1] }
 pub fn Cases.offer(edit self, tally: [Int]) {
   claim @tally.sum() == min(old @tally.sum(), tally.sum())
 
-  if tally.sum() >= @tally.sum() { return }
-  if not @problem.accepts(tally) { panic("a proposed roster leaves a day short") }
-  @tally = tally
+  @problem.keep_smaller(edit @tally, tally)
 }
 
 // Splits the current case into one where at most `count` officers take `start`, and one where more

@@ -211,6 +211,16 @@ pub fn Problem.accepts(self, tally: [Int]) -> Bool {
   true
 }
 
+// Replaces `best` if `tally` has fewer officers.
+pub fn Problem.keep_smaller(self, edit best: List<Int>, tally: [Int]) {
+  claim best.sum() == min(old best.sum(), tally.sum())
+  claim if @is_covered_by(old best) { @is_covered_by(best) }
+
+  if tally.sum() >= best.sum() { return }
+  if not @accepts(tally) { panic("a proposed roster leaves a day short") }
+  best = tally
+}
+
 pub proof fn cover_repeats(problem: Problem, needs: [Need], tally: [Int]) {
   spec length = problem.needs.size
 

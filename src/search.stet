@@ -105,9 +105,7 @@ pub fn solve(problem: Problem, should_stop: fn() -> Bool, in_use: List<Int>? = n
 pub fn Solution.offer(edit self, tally: [Int]) {
   claim @tally.sum() == min(old @tally.sum(), tally.sum())
 
-  if tally.sum() >= @headcount() { return }
-  if not @problem.accepts(tally) { panic("a proposed roster leaves a day short") }
-  @tally = tally
+  @problem.keep_smaller(edit @tally, tally)
 }
 
 // If `size` is in the gap, walks from `rough` until it has a roster that small. The first step is
