@@ -3,23 +3,6 @@ part of report
 
 import ./goal { Goal }
 
-// It's for the planner's own question, and nobody is hired or moved without cause.
-pub spec fn answers(mending: Mending, request: Request, solution: Solution) -> Bool {
-  goal = mending.goal
-  request.in_use is some(in_use)
-    and goal.needs == solution.problem.needs
-    and goal.patterns == request.patterns
-    and goal.now == in_use.roster
-    and goal.hire == in_use.hire
-    and size_of(mending.roster)
-      == if in_use.hire is some(recruits) {
-        size_of(in_use.roster) + recruits
-      } else {
-        max(size_of(in_use.roster), solution.tally.sum())
-      }
-    and if goal.is_covered_by(in_use.roster) { goal.moved(mending.roster) == 0 }
-}
-
 // The harms that must never come of trusting a mended roster, in terms of what the planner entered.
 pub proof fn mending_does_no_harm(request: Request, solution: Solution, mending: Mending) {
   require solution.problem.poses(request.needs(), request.patterns)
@@ -78,40 +61,6 @@ pub proof fn mending_does_no_harm(request: Request, solution: Solution, mending:
       mending.goal.moved(rival) >= mending.lower_bound
     }
   }
-}
-
-// Says why there's no page, if no roster has been found that the recruits are enough for. The
-// Solution's own claims say that nothing below `lower_bound` covers.
-pub fn too_few(size_now: Int, hire: Size, solution: Solution) -> Text? {
-  claim (result is none) == (size_now + hire >= solution.tally.sum())
-  claim if result is some(message) { message == too_few_words(size_now, hire, solution) }
-
-  size = size_now + hire
-  if size >= solution.headcount() { return none }
-  reason = if size < solution.lower_bound {
-    "it takes at least {solution.lower_bound.with_commas()} to cover every day. "
-  } else {
-    "time ran out before so few were found to cover every day. A longer --time-limit may settle it. "
-  }
-
-  enough = solution.headcount() - size_now
-  "with --hire there would be {officers(size)}, but "
-    + reason
-    + "Hiring {enough.with_commas()} would be enough"
-}
-
-spec fn too_few_words(size_now: Int, hire: Size, solution: Solution) -> [u8] {
-  "with --hire there would be "
-    + officer_words(size_now + hire)
-    + ", but "
-    + (if size_now + hire < solution.lower_bound {
-      "it takes at least " + decimal_with_commas(solution.lower_bound) + " to cover every day. "
-    } else {
-      "time ran out before so few were found to cover every day. A longer --time-limit may settle it. "
-    })
-    + "Hiring "
-    + decimal_with_commas(solution.tally.sum() - size_now)
-    + " would be enough"
 }
 
 // A table with nothing under its heading is left out.

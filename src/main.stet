@@ -2,13 +2,9 @@
 import cli
 import io
 import system
-import ./goal { Goal }
-import ./mending { mend }
-import ./report { report, too_few }
-import ./request { InUse, Mistake, Request }
-import ./roster { count_officers }
-import ./search
-import ./shapes { to_roster, to_tally }
+import ./plan { Plan, Timer, plan }
+import ./report { report }
+import ./request { Request }
 
 // Finds the fewest officers who can cover each day's need, and shows why fewer won't do. Give a
 // NEED for each day, with or without a name. The needs and the patterns both repeat for ever.
@@ -55,36 +51,11 @@ fn report_bad_options(e: cli.Error) -> u8 {
 fn Options.time_limit(self) -> Duration { @time_limits.last() else 10s }
 
 fn answer(options: Options) -> Text {
-  (began, time_limit) = (Clock.monotonic(), options.time_limit())
+  timer = Timer { began: Clock.monotonic(), limit: options.time_limit() }
   request = Request.parse(options.needs, options.patterns, options.now, options.hire)
-  problem = request.problem()
-  InUse { roster: now, hire } = request.in_use
-    else return report(request, search.solve(problem, () => has_passed(time_limit, began)))
-
-  in_use = to_tally(problem, now)
-  var solution = search.solve(problem, () => has_passed(time_limit / 2, began), in_use)
-
-  // The roster in use may be nearer to covering with so few than anything that the search found.
-  size_now = count_officers(now)
-  if hire is some(recruits) {
-    solution.reach_for(size_now + recruits, in_use, () => has_passed(time_limit, began))
-    if too_few(size_now, recruits, solution) is some(message) { fail Mistake { message } }
-  } else {
-    // So few may be impossible, and the last quarter of the time is kept for the moves.
-    fewest = max(size_now, solution.lower_bound)
-    solution.reach_for(fewest, in_use, () => has_passed(time_limit / 4 * 3, began))
-  }
-
-  goal = Goal { needs: problem.needs, patterns: problem.patterns, now, hire }
-  mending = mend(goal, to_roster(problem, solution.tally), () => has_passed(time_limit, began))
-
-  // If mending struck off hires, the headcount follows.
-  if mending.size() < solution.headcount() { solution.offer(to_tally(problem, mending.roster)) }
-
+  Plan { solution, mending } = plan(request, timer)
   report(request, solution, mending)
 }
-
-fn has_passed(limit: Duration, began: MonotonicTime) -> Bool { Clock.monotonic() - began >= limit }
 
 fn main() -> u8 {
   options = read_options() catch e { return report_bad_options(e) }

@@ -7,6 +7,7 @@ import ./counting { Argument }
 import ./even { evenly_staffed }
 import ./mending { Mending }
 import ./pattern { picture }
+import ./plan { answers }
 import ./problem { Need, Start }
 import ./request { Request, is_in_order }
 import ./roster {
@@ -16,6 +17,7 @@ import ./roster {
 import ./search { Solution }
 import ./shapes { pattern_positions, to_roster }
 import ./team { is_enough, no_smaller_team }
+import ./wording { officer_words, officers }
 
 pub fn report(request: Request, solution: Solution, mending: Mending? = none) -> Text {
   proved require solution.problem.poses(request.needs(), request.patterns)
@@ -130,10 +132,6 @@ pub spec fn warning_words(need_count: Int, cycle: Int) -> [u8] {
     + " needs aren't whole weeks, and repeat end to end over a cycle of "
     + decimal_with_commas(cycle)
     + " days. If that isn't meant, give whole weeks, with 0 for a day that needs nobody.\n"
-}
-
-spec fn officer_words(count: Int) -> [u8] {
-  decimal_with_commas(count) + if count == 1 { " officer" } else { " officers" }
 }
 
 fn summary(solution: Solution) -> Text {
@@ -366,12 +364,6 @@ fn points(number: Nat) -> Text {
   claim result == decimal_with_commas(number.value())
 
   number.decimal().with_commas()
-}
-
-fn officers(count: Int) -> Text {
-  claim result == officer_words(count)
-
-  count.with_noun("officer")
 }
 
 // The first column has labels.
