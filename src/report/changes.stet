@@ -1,79 +1,5 @@
-// Words how the new roster differs from the one in use.
+// The paragraph and the tables that say how the new roster differs from the one in use.
 part of report
-
-import ./goal { Goal }
-
-// The harms that must never come of trusting a mended roster, in terms of what the planner entered.
-pub proof fn mending_does_no_harm(request: Request, solution: Solution, mending: Mending) {
-  require solution.problem.poses(request.needs(), request.patterns)
-  require answers(mending, request, solution)
-
-  // Nobody is let go.
-  claim if request.in_use is some(in_use) { size_of(mending.roster) >= size_of(in_use.roster) }
-
-  // It takes every recruit who's coming, and counts on no others.
-  claim if request.in_use is some(in_use) and in_use.hire is some(hire) {
-    size_of(mending.roster) - size_of(in_use.roster) == hire
-  }
-
-  // Nobody is hired whom the planner could strike off the page, unless they asked for recruits.
-  claim if request.in_use is some(in_use)
-      and in_use.hire is none
-      and size_of(mending.roster) > size_of(in_use.roster) {
-    every at, counts in mending.roster {
-      every first, count in counts {
-        if count > 0 {
-          any day in 0..solution.problem.needs.size {
-            staffed(request.patterns, one_fewer(mending.roster, at, first), day)
-              < request.days[day % request.days.size].need
-          }
-        }
-      }
-    }
-  }
-
-  // If the roster in use is never short, no start loses an officer.
-  claim if request.in_use is some(in_use) and every day: Size {
-    staffed(request.patterns, in_use.roster, day) >= request.days[day % request.days.size].need
-  } {
-    every at, counts in in_use.roster {
-      every first, count in counts { mending.roster[at][first] >= count }
-    }
-  } by {
-    goal.no_count_falls(mending.goal, mending.roster)
-  }
-
-  // A planner who follows it is never short, on any day to come.
-  claim every day: Size {
-    staffed(request.patterns, mending.roster, day) >= request.days[day % request.days.size].need
-  } by {
-    staffed_repeats(request.patterns, mending.roster, solution.problem.needs.size, day)
-  }
-
-  // Nobody can answer it with a roster of that size that moves fewer than the page says is
-  // possible.
-  claim every rival: Roster {
-    if is_laid_out_for(request.patterns, rival)
-        and size_of(rival) == size_of(mending.roster)
-        and every day: Size {
-          staffed(request.patterns, rival, day) >= request.days[day % request.days.size].need
-        } {
-      mending.goal.moved(rival) >= mending.lower_bound
-    }
-  }
-}
-
-// A table with nothing under its heading is left out.
-fn change_tables(request: Request, mending: Mending) -> List<Text> {
-  var sections = List<Text>()
-  (short, changed) = (short_rows(request, mending.goal), change_rows(request, mending))
-  if short.size > 1 { sections.push(table_of_numbers(short)) }
-  if changed.size > 1 {
-    sections.push(unicode.format_table(changed, [:left, :left, :right, :right, :right]))
-  }
-
-  sections
-}
 
 // The Mending's own claims say that nothing of that size moves fewer than `lower_bound`.
 pub spec fn comparison_words(mending: Mending) -> [u8] {
@@ -125,6 +51,18 @@ fn comparison(mending: Mending) -> Text {
     + "The roster below has {officers(after)}, "
     + "with {moved.with_commas()} moved and {(after - before).with_commas()} hired.\n"
     + verdict
+}
+
+// A table with nothing under its heading is left out.
+fn change_tables(request: Request, mending: Mending) -> List<Text> {
+  var sections = List<Text>()
+  (short, changed) = (short_rows(request, mending.goal), change_rows(request, mending))
+  if short.size > 1 { sections.push(table_of_numbers(short)) }
+  if changed.size > 1 {
+    sections.push(unicode.format_table(changed, [:left, :left, :right, :right, :right]))
+  }
+
+  sections
 }
 
 fn short_rows(request: Request, goal: Goal) -> List<List<Text>> {
