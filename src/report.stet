@@ -43,24 +43,21 @@ pub fn report(request: Request, solution: Solution, mending: Mending? = none) ->
     ).is_prefix_of(result.bytes)
   }
 
-  var opening = summary(solution) + drift_warning(request.days.size, solution.problem.needs.size)
-  var sections = List<Text>()
+  var sections: List<Text> = [opening(request, solution)]
   if mending is some(mended) {
-    opening += "\n" + comparison(mended)
-    sections += change_tables(request, mended)
+    sections += [comparison(mended)] + change_tables(request, mended)
   }
 
   printed = mending?.roster else to_roster(solution.problem, solution.tally)
-  sections += [
-    unicode.format_table(pattern_rows(request, printed), [:left, :right, :left]),
-    table_of_numbers(day_rows(request, solution.problem.needs, printed)),
-  ]
+  sections += roster_tables(request, solution.problem.needs, printed)
   if solution.problem.needs.any(need => need > 0) {
     sections += counting_argument(request, solution)
   }
 
   if solution.lower_bound > solution.argument.bound { sections.push(search_note(solution)) }
-  opening + "\n" + sections.join("\n")
+
+  // Each section ends with a line break, so this leaves a blank line between them.
+  sections.join("\n")
 }
 
 fn pattern_name(at: Size) -> Text { "P{at + 1}" }

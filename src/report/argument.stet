@@ -2,10 +2,10 @@
 part of report
 
 fn counting_argument(request: Request, solution: Solution) -> List<Text> {
-  claim result is [opening, _, _, _, conclusion]
+  claim result is [heading, _, _, _, conclusion]
     and (
       "A lower bound to check by hand: at least " + officer_words(solution.argument.bound)
-    ).is_prefix_of(opening.bytes)
+    ).is_prefix_of(heading.bytes)
     and conclusion == conclusion_words(solution.argument)
 
   argument = solution.argument

@@ -1,6 +1,16 @@
 // The tables of patterns and of days, which show the roster.
 part of report
 
+// `needs` has an entry for each day of the cycle.
+fn roster_tables(request: Request, needs: [Need], printed: Roster) -> List<Text> {
+  proved require is_laid_out_for(request.patterns, printed)
+
+  [
+    unicode.format_table(pattern_rows(request, printed), [:left, :right, :left]),
+    table_of_numbers(day_rows(request, needs, printed)),
+  ]
+}
+
 fn pattern_rows(request: Request, printed: Roster) -> List<List<Text>> {
   proved require is_laid_out_for(request.patterns, printed)
   claim result.size == request.patterns.size + 1
@@ -19,7 +29,6 @@ fn pattern_rows(request: Request, printed: Roster) -> List<List<Text>> {
   rows
 }
 
-// `needs` has an entry for each day of the cycle.
 fn day_rows(request: Request, needs: [Need], printed: Roster) -> List<List<Text>> {
   proved require is_laid_out_for(request.patterns, printed)
   claim result.size == needs.size + 2

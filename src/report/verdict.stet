@@ -1,6 +1,10 @@
 // The opening paragraph: the headcount, how sure it is, and any warning that the needs drift.
 part of report
 
+fn opening(request: Request, solution: Solution) -> Text {
+  summary(solution) + drift_warning(request.days.size, solution.problem.needs.size)
+}
+
 // The page's opening words. The Solution's own claims say that nothing below `lower_bound` covers.
 pub spec fn verdict_words(solution: Solution) -> [u8] {
   (headcount, at_least) = (solution.tally.sum(), solution.lower_bound)
