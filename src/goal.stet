@@ -43,6 +43,8 @@ pub spec fn Goal.misses_one(self, roster: Roster, at: Int, first: Int) -> Bool {
 
 // The sum, over every pattern and start, of how far its count falls.
 pub spec fn Goal.moved(self, roster: Roster) -> Int {
+  claim result >= 0
+
   range_list(0, @now.size).sum(at => @moved_from(roster, at))
 }
 

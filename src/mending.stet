@@ -42,6 +42,8 @@ pub fn mend(goal: Goal, found: Roster, should_stop: fn() -> Bool) -> Mending {
 
   if goal.accepts(goal.now) { return Mending(goal, goal.now) }
 
+  prove if goal.is_covered_by(goal.now) { goal.hire is not none }
+
   // Decent rosters come first, in case there's no time to solve anything.
   var fitter = Fitter(goal)
   var mending = Mending(goal, first_roster(goal, found, edit fitter))
@@ -51,6 +53,8 @@ pub fn mend(goal: Goal, found: Roster, should_stop: fn() -> Bool) -> Mending {
 
   mending.look_near(edit fitter, to_flat(goal.now), should_stop)
   while not should_stop() {
+    invariant if goal.is_covered_by(goal.now) { goal.moved(mending.roster) == 0 }
+
     size = mending.size()
     mending.improve(edit fitter, should_stop)
     if mending.size() == size { break }
