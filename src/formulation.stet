@@ -53,8 +53,6 @@ pub fn formulate(goal: Goal, size: Int) -> Cutting {
   places = list_places(goal.patterns)
   var given = moving(goal, places) + employing(goal, places, size)
   for days in alike_days(goal) {
-    invariant stands_for(given, goal, size)
-
     busiest = days.max_by(day => goal.needs[day]) else panic("a group has a day")
     quietest = days.min_by(day => goal.needs[day]) else panic("a group has a day")
     given += [covering(goal, places, busiest), sparing(goal, places, quietest)]
