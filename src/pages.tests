@@ -62,6 +62,10 @@ test "spaces join runs into one pattern" {
   expect cover("-p '1 on 1 off 2 on 3 off' 2 0 2 2 0 0 0") == page("spaced-runs")
 }
 
+test "spaces in a picture that has a dot aren't days off" {
+  expect cover("-p 'XXXXX  XXXXX..' 10") == cover("-p 10on2off 10")
+}
+
 test "the same number on every start is found, even with no time" {
   expect cover("-p 4on3off -p 5on2off -t 0s 500") == page("even-roster")
   expect cover("-p {year_with_leave} -t 0s 230").stdout.lines()[0]
@@ -78,6 +82,11 @@ test "a roster that's too small is made up by hiring" {
 
 test "a new station gets the smallest largest spare" {
   expect cover("-p 5on2off --now 0 14 11 6 9 6 12 11") == page("new-station")
+}
+
+test "an unquoted --now that begins with 0 is a lone 0, and the rest are needs" {
+  run = cover("-p 4on4off --now 0 6 6 6 6 6 6 6 {week}")
+  expect run.exit_code == 0 and run == cover("-p 4on4off 6 6 6 6 6 6 6 {week} --now 0")
 }
 
 test "a roster that covers is printed unchanged, even with no time" {
